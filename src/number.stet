@@ -1,0 +1,38 @@
+// Decimal numbers, kept as their digits, so that nothing is ever rounded in binary.
+
+pub type Digit = u8 where it <= 9
+
+// The significant digits of a number, most significant first. Zero has none.
+pub type Digits = List<Digit> where it.is_empty() or it[0] != 0
+
+// `place` is the power of ten of the last digit, so 1.50 has the digits 150 and the place -2.
+pub data Number { is_negative: Bool, digits: Digits, place: Int }
+
+// Drops leading zeros, and the sign of a zero.
+pub fn Number.new(is_negative: Bool, digits: [Digit], place: Int) -> Number {
+  first = digits.find_where(digit => digit != 0) else digits.size
+  Number { is_negative: is_negative and first < digits.size, digits: copy digits[first..], place }
+}
+
+pub fn Number.is_zero(self) -> Bool { @digits.is_empty() }
+
+// The power of ten of the first digit. For a zero, that's the last one that was written.
+pub fn Number.magnitude(self) -> Int { @place + max(@digits.size - 1, 0) }
+
+// Multiplies by a power of ten, which only moves the decimal point.
+pub fn Number.shifted(self, places: Int) -> Number { Number { ..self, place: @place + places } }
+
+// Whether it can be written with no power of ten. A 5 in the hundreds can't, since the zeros of 500
+// would pass for significant digits.
+pub fn Number.can_be_plain(self) -> Bool { @place <= 0 or @is_zero() }
+
+// Writes the digits with a decimal point, as in 0.050.
+pub fn Number.plain_text(self) -> Text {
+  require @can_be_plain()
+
+  decimals = max(-@place, 0)
+  var text = "0".repeat(max(decimals + 1 - @digits.size, 0))
+  for digit in @digits { text.push('0' + digit) }
+  if decimals > 0 { text.insert(text.size - decimals, ".") }
+  if @is_negative { "−" + text } else { text }
+}
