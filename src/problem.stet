@@ -1,11 +1,26 @@
 // Why a mark couldn't be read.
 
-pub type Problem = no_number | comma | exponent_too_large
+pub type Problem =
+  | no_number
+  | comma
+  | exponent_too_large
+  | no_unit
+  | unknown_unit(Text)
+  | bad_power
+  | unclosed_bracket
+  | product_after_slash
+  | doubtful_product(Text)
 
 pub fn Problem.message(self) -> Text {
   match self {
     :no_number => "expected a number"
     :comma => "a comma could be a decimal point or a thousands separator"
     :exponent_too_large => "a power of ten has to be from -999 to 999"
+    :no_unit => "expected a unit"
+    :unknown_unit(word) => "unknown unit \"{word}\""
+    :bad_power => "a unit's power has to be a whole number from -9 to 9, and not 0"
+    :unclosed_bracket => "expected a closing bracket"
+    :product_after_slash => "several units after a slash need brackets, as in J/(kg K)"
+    :doubtful_product(word) => "if \"{word}\" is a unit of its own here, join it on with a *"
   }
 }

@@ -1,0 +1,118 @@
+// Reads units such as mJ/cm^2, W cm-2 and ps/(nm km), from normalized text.
+import scan { Scanner }
+import unicode
+import ./number_reader { read_integer, read_raised }
+import ./problem { Problem }
+import ./unit { Factor, Power, Unit }
+import ./unit_names
+
+// Returns an empty unit if none comes next.
+pub fn read_unit(edit input: Scanner) -> Unit {
+  var factors = List<Factor>()
+  if starts_unit(input) {
+    factors = read_product(edit input, is_divisor: false)
+  } else if input.rest.starts_with(" 1/") {
+    _ = input.eat(" 1")
+  }
+
+  while eat_after_spaces(edit input, "/") {
+    for factor in read_divisor(edit input) {
+      factors.push(Factor { ..factor, power: -factor.power })
+    }
+  }
+
+  Unit(factors)
+}
+
+// Unlike `eat_token`, this leaves the spaces if the token isn't there.
+pub fn eat_after_spaces(edit input: Scanner, token: Str) -> Bool {
+  input.rest.trim_start().starts_with(token) and input.eat_token(token)
+}
+
+fn read_divisor(edit input: Scanner) -> List<Factor> {
+  has_brackets = input.eat_token("(")
+  factors = read_product(edit input, is_divisor: true)
+  if has_brackets and not input.eat_token(")") { fail Problem.unclosed_bracket }
+
+  // People disagree on whether J/kg K divides by K.
+  is_continued = starts_unit(input) or input.rest.trim_start().starts_with("*")
+  if is_continued or (factors.size > 1 and not has_brackets) { fail Problem.product_after_slash }
+
+  factors
+}
+
+fn read_product(edit input: Scanner, is_divisor: Bool) -> List<Factor> {
+  var last = read_factor(edit input, is_divisor)
+  var factors: List<Factor> = [last]
+  loop {
+    has_star = eat_after_spaces(edit input, "*")
+    if not has_star and not starts_unit(input) { return factors }
+
+    word = copy next_word(input)
+    factor = read_factor(edit input, is_divisor)
+    if not has_star and factor.power == 1 { check_spaced_product(last, word) }
+    factors.push(factor)
+    last = factor
+  }
+}
+
+// A space multiplies, but "5 m W" is likelier to be milliwatts, and "5 mJ min" a minimum.
+fn check_spaced_product(before: Factor, word: Str) {
+  if word is "min" | "in" | "as" | "am" { fail Problem.doubtful_product(word) }
+  if before == (Factor { prefix: :unprefixed, base: :metre, power: 1 }) {
+    fail Problem.doubtful_product("m")
+  }
+}
+
+fn read_factor(edit input: Scanner, is_divisor: Bool) -> Factor {
+  word = read_word(edit input)
+  if word.is_empty() { fail Problem.no_unit }
+  var factor = unit_names.look_up(word) else fail Problem.unknown_unit(word)
+
+  if factor.base == :degree and next_word(input) is "C" | "F" | "Celsius" | "Fahrenheit" {
+    factor.base = if read_word(edit input).starts_with("C") { :celsius } else { :fahrenheit }
+  }
+
+  factor.power = Power.of(read_power(edit input, is_divisor)) else fail Problem.bad_power
+  factor
+}
+
+fn read_power(edit input: Scanner, is_divisor: Bool) -> Int {
+  power = if input.rest.starts_with("^") {
+    read_raised(edit input)
+  } else if starts_with_digit(input.rest) or (not is_divisor and starts_hyphen_power(input)) {
+    read_integer(edit input)
+  } else {
+    return 1
+  }
+
+  if input.rest.starts_with(".") and starts_with_digit(input.rest[1..]) { fail Problem.bad_power }
+  power else fail Problem.bad_power
+}
+
+// The hyphen is a minus in "5 cm-1" and "5 W cm-2 sr-1", but it makes a range of "1 ns-2.5 ns" and
+// "30 s-2 min". So it's a minus if it has one digit, and any unit after it has a minus too.
+fn starts_hyphen_power(input: Scanner) -> Bool {
+  var ahead = copy input
+  if not ahead.eat("-") or ahead.eat_chars_while(char => char.is_digit()).size != 1 { return false }
+  if ahead.rest.starts_with(".") { return ahead.rest.starts_with("..") }
+  if not ahead.eat_token("*") and not starts_unit(ahead) { return true }
+
+  _ = read_word(edit ahead)
+  ["-", "^-", "^(-", "^\{-"].any(minus => ahead.rest.starts_with(minus))
+}
+
+// "to" is the middle of a range.
+fn starts_unit(input: Scanner) -> Bool { next_word(input) is not "" | "to" }
+
+fn next_word(input: Scanner) -> Str {
+  var ahead = copy input
+  read_word(edit ahead)
+}
+
+fn read_word(edit input: Scanner) -> Str {
+  _ = input.skip_to_token()
+  input.eat_chars_while(char => unicode.is_letter(char) or char is '°' | '%' | '℃' | '℉')
+}
+
+fn starts_with_digit(text: Str) -> Bool { text.get(0) is some(byte) and byte.is_digit() }

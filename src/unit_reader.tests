@@ -1,0 +1,59 @@
+import ./spelling
+
+// Returns each factor with its power, and then a bar and any text that's left.
+fn read(typed: Str) -> Text {
+  text = spelling.normalize(typed)
+  var input = scan.new(text)
+  factors = read_unit(edit input).factors
+  shown = factors.map(f => "{f.prefix.symbol}{f.base.symbol}:{f.power}").join(" ")
+  if input.is_at_end() { shown } else { "{shown}|{input.rest}" }
+}
+
+test "a compound unit can be typed in many ways" {
+  typed = each(
+    "mJ/cm^2",
+    " mJ / cm2",
+    "mJ/cm²",
+    "mJ cm-2",
+    "mJ·cm⁻²",
+    "mJ*cm**-2",
+    "cm^(-2) mJ",
+    "mJ/(cm2)",
+  )
+  expect read(typed) == "mJ:1 cm:-2"
+}
+
+test "several divisors" {
+  expect read(each("ps/nm/km", "ps/(nm km)", "ps/(nm*km)", "ps nm-1 km-1", "ps nm-1*km^-1"))
+    == "ps:1 nm:-1 km:-1"
+  expect read(each("/cm", " 1/cm", "cm-1")) == "cm:-1"
+}
+
+test "a degree sign may be apart from its scale" {
+  expect read(each("°C", "° C", "deg C", "degrees Celsius")) == "°C:1"
+  expect read("nm/deg F") == "nm:1 °F:-1"
+}
+
+test "the middle of a range is left" {
+  expect read(" to 5") == "| to 5"
+  expect read("ns to 5") == "ns:1| to 5"
+  expect read("ns-2 ns") == "ns:1|-2 ns"
+  expect read("ns-2.5") == "ns:1|-2.5"
+  expect read("ns-20") == "ns:1|-20"
+  expect read("s-2 min") == "s:1|-2 min"
+  expect read("W/m-2") == "W:1 m:-1|-2"
+  expect read("cm-1-5 cm-1") == "cm:-1|-5 cm-1"
+  expect read("cm-1..5") == "cm:-1|..5"
+}
+
+test "a unit that's wrong or could mean two things is refused" {
+  expect read("furlong") fails Problem.unknown_unit("furlong")
+  expect read(each("W/", "W*", "W/2")) fails :no_unit
+  expect read(each("m^0", "m^10", "m^", "Hz^0.5", "Hz^(1/2)")) fails :bad_power
+  expect read("J/(kg K") fails :unclosed_bracket
+  expect read(each("J/kg K", "J/kg*K", "J/(kg) K")) fails :product_after_slash
+  expect read("m W") fails Problem.doubtful_product("m")
+  expect read("mJ min") fails Problem.doubtful_product("min")
+  expect read("m*W") == "m:1 W:1"
+  expect read("m s-1") == "m:1 s:-1"
+}
