@@ -10,6 +10,7 @@ pub type Problem =
   | unclosed_bracket
   | product_after_slash
   | doubtful_product(Text)
+  | unexpected(Text)
 
 pub fn Problem.message(self) -> Text {
   match self {
@@ -22,5 +23,6 @@ pub fn Problem.message(self) -> Text {
     :unclosed_bracket => "expected a closing bracket"
     :product_after_slash => "several units after a slash need brackets, as in J/(kg K)"
     :doubtful_product(word) => "if \"{word}\" is a unit of its own here, join it on with a *"
+    :unexpected(text) => "didn't expect \"{text}\""
   }
 }

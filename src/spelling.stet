@@ -20,6 +20,15 @@ pub fn normalize(typed: Str) -> Text {
   text
 }
 
+pub fn superscript(number: Int) -> Text {
+  var text = ""
+  for byte in "{number}".bytes {
+    text.push_char(if byte == '-' { '⁻' } else { superscript_digits[byte - '0'] })
+  }
+
+  text
+}
+
 fn from_superscript(char: Char) -> Char? {
   if char == '⁻' { return '-' }
   if char == '⁺' { return '+' }

@@ -1,0 +1,47 @@
+// Picks the prefix that makes a quantity easiest to read.
+import ./number { Number }
+import ./quantity { Amount, Quantity }
+import ./unit { Base, Prefix }
+
+// Only the first factor's prefix changes. The rest are conventions, as in J/cm² and cm⁻¹.
+pub fn with_best_prefix(quantity: Quantity) -> Quantity {
+  first = quantity.unit.factors.first() else return quantity
+  if first.power < 0 or not first.base.takes_prefix() { return quantity }
+
+  choices = house_prefixes(first.base).map(prefix => quantity.with_prefix(prefix))
+  plain_choices = choices.filter(choice => is_plain(choice.amount))
+  best = plain_choices.min_by(choice => deciding_numbers(choice.amount).sum(awkwardness))
+
+  // If no prefix helps, it will be written with a power of ten, in the plain SI unit.
+  best else quantity.with_prefix(if first.base == :gram { :kilo } else { :unprefixed })
+}
+
+// Whether it's written with no power of ten.
+pub fn is_plain(amount: Amount) -> Bool { deciding_numbers(amount).all(is_plain_number) }
+
+// It needs no zeros that would pass for significant digits, and it's at least 0.0001.
+pub fn is_plain_number(number: Number) -> Bool { number.place <= 0 and number.magnitude() >= -4 }
+
+// The first of these wins a tie. So centi comes last, and 25 mm doesn't become 2.5 cm.
+fn house_prefixes(base: Base) -> List<Prefix> {
+  var prefixes = Prefix.all.filter(prefix => {
+    prefix.exponent % 3 == 0 and base.smallest.exponent <= prefix.exponent <= base.largest.exponent
+  })
+
+  if base == :metre { prefixes.push(:centi) }
+
+  prefixes
+}
+
+// The numbers that the prefix has to suit.
+fn deciding_numbers(amount: Amount) -> List<Number> {
+  match amount {
+    :single(value) => [value]
+  }
+}
+
+// By how many places a number misses the span from 1 to 999.
+fn awkwardness(number: Number) -> Int {
+  magnitude = number.magnitude()
+  if magnitude < 0 { -magnitude } else { max(magnitude - 2, 0) }
+}

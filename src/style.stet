@@ -1,0 +1,48 @@
+// Writes a quantity in the house style.
+import ./number { Number }
+import ./prefix_choice { is_plain_number }
+import ./quantity { Quantity }
+import ./spelling
+import ./unit { Factor, Unit }
+
+// A no-break space, which keeps a quantity on one line.
+const space = "\u{a0}"
+
+pub fn write(quantity: Quantity) -> Text {
+  unit = unit_suffix(quantity.unit)
+  match quantity.amount {
+    :single(value) => number_text(value) + unit
+  }
+}
+
+fn number_text(number: Number) -> Text {
+  if is_plain_number(number) { return number.plain_text() }
+
+  exponent = number.magnitude()
+  number.shifted(-exponent).plain_text() + times_ten(exponent)
+}
+
+fn times_ten(exponent: Int) -> Text { "{space}×{space}10{spelling.superscript(exponent)}" }
+
+// The unit, with the space that goes before it. A degree of angle has none.
+fn unit_suffix(unit: Unit) -> Text {
+  first = unit.factors.first() else return ""
+  if first.base == :degree { unit_text(unit) } else { space + unit_text(unit) }
+}
+
+// There's at most one slash, as in ps/(nm·km), and none in a unit such as cm⁻¹.
+fn unit_text(unit: Unit) -> Text {
+  above = unit.factors.filter(factor => factor.power > 0)
+  below = unit.factors.filter(factor => factor.power < 0)
+  if above.is_empty() or below.is_empty() { return product_text(unit.factors) }
+
+  divisor = product_text(below.map(factor => Factor { ..factor, power: -factor.power }))
+  product_text(above) + if below.size == 1 { "/{divisor}" } else { "/({divisor})" }
+}
+
+fn product_text(factors: [Factor]) -> Text { factors.map(factor_text).join("·") }
+
+fn factor_text(factor: Factor) -> Text {
+  power = if factor.power == 1 { "" } else { spelling.superscript(factor.power) }
+  "{factor.prefix.symbol}{factor.base.symbol}{power}"
+}

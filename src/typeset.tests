@@ -1,0 +1,68 @@
+import ./problem { Problem }
+
+// With ordinary spaces, so that the cases are easy to read.
+fn shown(typed: Str) -> Text { typeset(typed).replace("\u{a0}", " ") }
+
+test "the prefix puts the number between 1 and 999" {
+  expect shown(each("1500 fs", "1.500ps", "1.500e-12 s", "0.001500 nanoseconds")) == "1.500 ps"
+  expect shown("0.000035 ns") == "35 fs"
+  expect shown("0.250 mJ") == "250 µJ"
+  expect shown("999 W") == "999 W"
+  expect shown("1000 W") == "1.000 kW"
+  expect shown("-0.0120 V") == "−12.0 mV"
+}
+
+test "a prefix that would add zeros is passed over" {
+  expect shown(each("0.5 mJ", "5e2 uJ", "0.0005 J")) == "0.5 mJ"
+  expect shown("0.50 mJ") == "0.50 mJ"
+  expect shown("8e7 Hz") == "0.08 GHz"
+}
+
+test "a squared or cubed unit moves the point two or three times as far" {
+  expect shown("2500000 um^2") == "2.500000 mm²"
+  expect shown("2.5e-6 m2") == "2.5 mm²"
+  expect shown("0.000025 mm2") == "25 µm²"
+  expect shown("4e-9 m^3") == "4 mm³"
+  expect shown(each("50000 fs^2", "0.050000 ps^2")) == "50000 fs²"
+}
+
+test "centimetres are used only where they read better" {
+  expect shown("2.5 cm") == "25 mm"
+  expect shown("10 cm") == "10 cm"
+  expect shown("1500 mm2") == "15.00 cm²"
+}
+
+test "only the first factor's prefix changes" {
+  expect shown("0.120 J cm-2") == "120 mJ/cm²"
+  expect shown("2.5e9 W/cm2") == "2.5 GW/cm²"
+  expect shown("17000 fs/nm/km") == "17.000 ps/(nm·km)"
+  expect shown("0.35 mm mrad") == "0.35 mm·mrad"
+  expect shown("3000 1/cm") == "3000 cm⁻¹"
+}
+
+test "where no prefix helps, there's a power of ten" {
+  expect shown("10^18 W/cm2") == "1 × 10¹⁸ W/cm²"
+  expect shown("5.0 ks") == "5.0 × 10³ s"
+  expect shown("5000 s") == "5000 s"
+  expect shown("8 Mg") == "8 × 10³ kg"
+  expect shown("0.0001") == "0.0001"
+  expect shown("0.000012 %") == "1.2 × 10⁻⁵ %"
+}
+
+test "zero keeps its last place" {
+  expect shown("0 fs") == "0 fs"
+  expect shown("-0.0 mJ") == "0.0 mJ"
+  expect shown("0.000 J") == "0 mJ"
+}
+
+test "a quantity stays on one line, and a degree of angle has no space" {
+  expect typeset("5e3 dB") == "5\u{a0}×\u{a0}10³\u{a0}dB"
+  expect shown("45 deg") == "45°"
+  expect shown("25degC") == "25 °C"
+}
+
+test "nothing may be left over" {
+  expect typeset("1.2.3 J") fails Problem.unexpected(".")
+  expect typeset("5 mJ, typical") fails Problem.unexpected(",")
+  expect typeset("5 fs pulses") fails Problem.unknown_unit("pulses")
+}
