@@ -1,6 +1,7 @@
 // Why a mark couldn't be read.
 
 pub type Problem =
+  | unclosed_mark
   | no_number
   | comma
   | exponent_too_large
@@ -14,6 +15,7 @@ pub type Problem =
 
 pub fn Problem.message(self) -> Text {
   match self {
+    :unclosed_mark => "this mark is never closed"
     :no_number => "expected a number"
     :comma => "a comma could be a decimal point or a thousands separator"
     :exponent_too_large => "a power of ten has to be from -999 to 999"
