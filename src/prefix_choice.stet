@@ -37,6 +37,9 @@ fn house_prefixes(base: Base) -> List<Prefix> {
 fn deciding_numbers(amount: Amount) -> List<Number> {
   match amount {
     :single(value) => [value]
+    :range(from, to) if from.is_zero() => [to]
+    :range(from, to) if to.is_zero() => [from]
+    :range(from, to) => [from, to]
   }
 }
 

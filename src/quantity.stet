@@ -2,13 +2,15 @@
 import ./number { Number }
 import ./unit { Prefix, Unit }
 
-pub type Amount = single(Number)
+pub type Amount = single(Number) | range(Number, Number)
 
+// There's only one unit, so both ends of a range share it.
 pub data Quantity { amount: Amount, unit: Unit }
 
 pub fn Amount.shifted(self, places: Int) -> Amount {
   match self {
     :single(value) => :single(value.shifted(places))
+    :range(from, to) => :range(from.shifted(places), to.shifted(places))
   }
 }
 

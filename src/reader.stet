@@ -1,19 +1,93 @@
 // Reads what's typed between a pair of marks.
-import scan
-import ./number_reader { read_number }
+import scan { Scanner }
+import ./number { Number }
+import ./number_reader { read_exponent, read_number }
 import ./problem { Problem }
 import ./quantity { Quantity }
 import ./spelling
-import ./unit_reader { read_unit }
+import ./unit { Unit }
+import ./unit_reader { eat_after_spaces, read_unit }
+
+// One number, with the unit that's typed right after it.
+type Term { number: Number, notation: Notation, unit: Unit }
+
+// 1500, 1.5e3 or 10^3, and 1.5 x 10^3.
+type Notation = plain | exponent | times_ten
 
 pub fn read(typed: Str) -> Quantity {
   text = spelling.normalize(typed)
   var input = scan.new(text.trim())
-  value = read_number(edit input)
-  unit = read_unit(edit input)
+  quantity = if input.eat("(") { read_bracketed(edit input) } else { read_terms(edit input) }
   if not input.is_at_end() {
     fail Problem.unexpected(input.rest.trim_start().first_chars(1))
   }
 
-  Quantity { amount: :single(value), unit }
+  quantity
+}
+
+// What follows the closing bracket covers all that's inside, as in "(1 to 5) x 10^3 Hz".
+fn read_bracketed(edit input: Scanner) -> Quantity {
+  inside = read_terms(edit input)
+  if not input.eat_token(")") { fail Problem.unclosed_bracket }
+  if not inside.unit.is_empty() { fail Problem.unit_in_brackets }
+
+  exponent = read_exponent(edit input) else 0
+  Quantity { amount: inside.amount.shifted(exponent), unit: read_unit(edit input) }
+}
+
+fn read_terms(edit input: Scanner) -> Quantity {
+  first = read_term(edit input)
+  if not eat_range_sign(edit input) {
+    return Quantity { amount: :single(first.number), unit: first.unit }
+  }
+
+  (from, to, unit) = in_one_unit(first, read_term(edit input))
+  Quantity { amount: :range(trim_zero(from, to), trim_zero(to, from)), unit }
+}
+
+fn read_term(edit input: Scanner) -> Term {
+  _ = input.skip_to_token()
+  start = input.offset()
+  number = read_number(edit input)
+  notation = notation_of(input.text_since(start))
+  Term { number, notation, unit: read_unit(edit input) }
+}
+
+fn notation_of(typed: Str) -> Notation {
+  if typed.find_in(ascii_set("*xX")) is not none { return :times_ten }
+  if typed.find_in(ascii_set("^eE")) is not none { :exponent } else { :plain }
+}
+
+fn eat_range_sign(edit input: Scanner) -> Bool {
+  // The hyphen in "5 -0.1 mm" looks like a minus, and may be a tolerance on one side.
+  rest = input.rest.trim_start()
+  is_minus = input.rest.starts_with(" ") and rest.starts_with("-") and not rest.starts_with("- ")
+  if is_minus { return false }
+
+  for sign in ["to", "...", "..", "…", "-"] {
+    if eat_after_spaces(edit input, sign) { return true }
+  }
+
+  false
+}
+
+// Returns both numbers in one unit. If only one of them has a unit, it's for both.
+fn in_one_unit(first: Term, second: Term) -> (Number, Number, Unit) {
+  if first.unit.is_empty() {
+    // In "1 to 5 x 10^3 Hz", the power of ten might be for both as well.
+    is_doubtful = first.notation == :plain and second.notation == :times_ten
+    if is_doubtful and not first.number.is_zero() { fail Problem.doubtful_power_of_ten }
+    return (first.number, second.number, second.unit)
+  }
+
+  if second.unit.is_empty() { return (first.number, second.number, first.unit) }
+  if not first.unit.is_like(second.unit) { fail Problem.different_units }
+
+  (first.number, second.number.shifted(second.unit.scale() - first.unit.scale()), first.unit)
+}
+
+// A zero has no significant digits to keep, so it shows no more decimals than the range's other
+// end. Otherwise "0 Hz to 80 MHz" would start at 0.000000.
+fn trim_zero(end: Number, other_end: Number) -> Number {
+  if end.is_zero() { Number { ..end, place: max(end.place, other_end.place) } } else { end }
 }

@@ -1,6 +1,6 @@
 // Writes a quantity in the house style.
 import ./number { Number }
-import ./prefix_choice { is_plain_number }
+import ./prefix_choice { is_plain, is_plain_number }
 import ./quantity { Quantity }
 import ./spelling
 import ./unit { Factor, Unit }
@@ -12,12 +12,33 @@ pub fn write(quantity: Quantity) -> Text {
   unit = unit_suffix(quantity.unit)
   match quantity.amount {
     :single(value) => number_text(value) + unit
+    :range(from, to) => range_text(from, to, unit)
   }
 }
 
-fn number_text(number: Number) -> Text {
-  if is_plain_number(number) { return number.plain_text() }
+fn range_text(from: Number, to: Number, unit: Str) -> Text {
+  if not is_plain(:range(from, to)) { return wide_range_text(from, to, unit) }
 
+  // A dash is hard to tell from a minus.
+  if from.is_negative or to.is_negative {
+    "{from.plain_text()}{unit} to {to.plain_text()}{unit}"
+  } else {
+    "{from.plain_text()}–{to.plain_text()}{unit}"
+  }
+}
+
+// Both ends get a power of ten, so that neither seems to share the other's.
+fn wide_range_text(from: Number, to: Number, unit: Str) -> Text {
+  [from, to]
+    .map(end => if end.is_zero() { "0{unit}" } else { scientific_text(end) + unit })
+    .join(" to ")
+}
+
+fn number_text(number: Number) -> Text {
+  if is_plain_number(number) { number.plain_text() } else { scientific_text(number) }
+}
+
+fn scientific_text(number: Number) -> Text {
   exponent = number.magnitude()
   number.shifted(-exponent).plain_text() + times_ten(exponent)
 }

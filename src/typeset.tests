@@ -66,3 +66,55 @@ test "nothing may be left over" {
   expect typeset("5 mJ, typical") fails Problem.unexpected(",")
   expect typeset("5 fs pulses") fails Problem.unknown_unit("pulses")
 }
+
+test "a range can be typed in many ways" {
+  typed = each(
+    "10-20 ns",
+    "10 - 20ns",
+    "10–20 ns",
+    "10 to 20 ns",
+    "10..20 ns",
+    "10 ns-20 ns",
+    "10 ns to 0.020 us",
+    "(10 ... 20) ns",
+    "(1.0-2.0)e-8 s",
+    "1.0e-8-2.0e-8 s",
+    "10 ns to 20",
+  )
+  expect shown(typed) == "10–20 ns"
+}
+
+test "both ends of a range share one unit, and keep their digits" {
+  expect shown("500 fs to 2 ps") == "0.500–2 ps"
+  expect shown("0.800 um to 1100 nm") == "800–1100 nm"
+  expect shown("1 kHz-80 MHz") == "0.001–80 MHz"
+  expect shown("500000 um2 to 2.0 mm2") == "0.500000–2.0 mm²"
+  expect shown("100 mJ/cm2 to 0.020 J/mm2") == "0.100–2.0 J/cm²"
+  expect shown("1000 cm-1-2000 cm-1") == "1000–2000 cm⁻¹"
+}
+
+test "a range keeps its direction" { expect shown("20 to 10 ns") == "20–10 ns" }
+
+test "a range with a minus or a power of ten is spelled out" {
+  expect shown(each("-5-5 V", "-5 to +5 V")) == "−5 V to 5 V"
+  expect shown("-20--10 degC") == "−20 °C to −10 °C"
+  expect shown("10 fs to 10 ns") == "1.0 × 10⁻¹⁴ s to 1.0 × 10⁻⁸ s"
+  expect shown("1 to 10^6") == "1 × 10⁰ to 1 × 10⁶"
+}
+
+test "a zero end doesn't choose the prefix" {
+  expect shown("0 Hz to 80 MHz") == "0–80 MHz"
+  expect shown("0.005 to 0 J") == "5–0 mJ"
+  expect shown("0.0-5.0 V") == "0.0–5.0 V"
+  expect shown("0 to 5 x 10^3 s") == "0 s to 5 × 10³ s"
+  expect shown("0-0 mJ") == "0–0 mJ"
+}
+
+test "a range that's wrong or could mean two things is refused" {
+  expect typeset(each("1 ns to 2 nm", "30 s-2 min", "1 m to 2 m2")) fails :different_units
+  expect typeset("1 to 5 x 10^3 Hz") fails :doubtful_power_of_ten
+  expect typeset(each("5 -0.1 mm", "1-2-3 mm")) fails Problem.unexpected("-")
+  expect typeset("5 to") fails :no_number
+  expect typeset("(1-2 ns") fails :unclosed_bracket
+  expect typeset("(1-2 ns) s") fails :unit_in_brackets
+}
