@@ -40,6 +40,16 @@ pub fn read_exponent(edit input: Scanner) -> Int? {
   exponent
 }
 
+// Reads the "(56)" of "1.234(56)", which is an uncertainty in the value's last digits.
+pub fn read_last_digits(edit input: Scanner, value: Number) -> Number? {
+  if not input.eat("(") { return none }
+  digits = input.eat_while(decimal_digits)
+  if digits.is_empty() { fail Problem.no_number }
+  if not input.eat(")") { fail Problem.unclosed_bracket }
+
+  Number(false, digits_of(digits), value.place)
+}
+
 // Reads "^2", "^-2", "^(-2)" or "^{-2}".
 pub fn read_raised(edit input: Scanner) -> Int? {
   var ahead = copy input

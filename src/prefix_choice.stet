@@ -40,6 +40,7 @@ fn deciding_numbers(amount: Amount) -> List<Number> {
     :range(from, to) if from.is_zero() => [to]
     :range(from, to) if to.is_zero() => [from]
     :range(from, to) => [from, to]
+    :uncertain(measurement) => [measurement.wider()]
   }
 }
 

@@ -14,6 +14,7 @@ pub type Problem =
   | unit_in_brackets
   | different_units
   | doubtful_power_of_ten
+  | bad_uncertainty
   | unexpected(Text)
 
 pub fn Problem.message(self) -> Text {
@@ -31,6 +32,7 @@ pub fn Problem.message(self) -> Text {
     :unit_in_brackets => "the unit goes after the closing bracket"
     :different_units => "the two units differ by more than their prefixes"
     :doubtful_power_of_ten => "if the power of ten is for both numbers, put them in brackets"
+    :bad_uncertainty => "an uncertainty has to be above zero"
     :unexpected(text) => "didn't expect \"{text}\""
   }
 }

@@ -1,8 +1,9 @@
 // What a mark holds, and how its prefix is changed.
 import ./number { Number }
+import ./rounding { Measurement }
 import ./unit { Prefix, Unit }
 
-pub type Amount = single(Number) | range(Number, Number)
+pub type Amount = single(Number) | range(Number, Number) | uncertain(Measurement)
 
 // There's only one unit, so both ends of a range share it.
 pub data Quantity { amount: Amount, unit: Unit }
@@ -11,6 +12,7 @@ pub fn Amount.shifted(self, places: Int) -> Amount {
   match self {
     :single(value) => :single(value.shifted(places))
     :range(from, to) => :range(from.shifted(places), to.shifted(places))
+    :uncertain(measurement) => :uncertain(measurement.shifted(places))
   }
 }
 

@@ -1,9 +1,10 @@
 // Reads what's typed between a pair of marks.
 import scan { Scanner }
 import ./number { Number }
-import ./number_reader { read_exponent, read_number }
+import ./number_reader { read_exponent, read_last_digits, read_number }
 import ./problem { Problem }
-import ./quantity { Quantity }
+import ./quantity { Amount, Quantity }
+import ./rounding { Measurement }
 import ./spelling
 import ./unit { Unit }
 import ./unit_reader { eat_after_spaces, read_unit }
@@ -25,24 +26,43 @@ pub fn read(typed: Str) -> Quantity {
   quantity
 }
 
-// What follows the closing bracket covers all that's inside, as in "(1 to 5) x 10^3 Hz".
 fn read_bracketed(edit input: Scanner) -> Quantity {
   inside = read_terms(edit input)
   if not input.eat_token(")") { fail Problem.unclosed_bracket }
   if not inside.unit.is_empty() { fail Problem.unit_in_brackets }
 
+  read_after_bracket(edit input, inside.amount)
+}
+
+// What follows a closing bracket covers the whole amount, as in "(1 to 5) x 10^3 Hz".
+fn read_after_bracket(edit input: Scanner, amount: Amount) -> Quantity {
   exponent = read_exponent(edit input) else 0
-  Quantity { amount: inside.amount.shifted(exponent), unit: read_unit(edit input) }
+  Quantity { amount: amount.shifted(exponent), unit: read_unit(edit input) }
 }
 
 fn read_terms(edit input: Scanner) -> Quantity {
   first = read_term(edit input)
-  if not eat_range_sign(edit input) {
-    return Quantity { amount: :single(first.number), unit: first.unit }
+  if first.unit.is_empty() and read_last_digits(edit input, first.number) is some(uncertainty) {
+    return read_after_bracket(edit input, uncertain(first.number, uncertainty))
   }
 
-  (from, to, unit) = in_one_unit(first, read_term(edit input))
-  Quantity { amount: :range(trim_zero(from, to), trim_zero(to, from)), unit }
+  if eat_one_of(edit input, ["±", "+/-", "+-", `\pm`]) {
+    (value, uncertainty, unit) = in_one_unit(first, read_term(edit input))
+    return Quantity { amount: uncertain(value, uncertainty), unit }
+  }
+
+  if eat_range_sign(edit input) {
+    (from, to, unit) = in_one_unit(first, read_term(edit input))
+    return Quantity { amount: :range(trim_zero(from, to), trim_zero(to, from)), unit }
+  }
+
+  Quantity { amount: :single(first.number), unit: first.unit }
+}
+
+// An uncertainty of zero has no digit to round to.
+fn uncertain(value: Number, uncertainty: Number) -> Amount {
+  if uncertainty.is_zero() or uncertainty.is_negative { fail Problem.bad_uncertainty }
+  :uncertain(Measurement(value, uncertainty))
 }
 
 fn read_term(edit input: Scanner) -> Term {
@@ -62,9 +82,11 @@ fn eat_range_sign(edit input: Scanner) -> Bool {
   // The hyphen in "5 -0.1 mm" looks like a minus, and may be a tolerance on one side.
   rest = input.rest.trim_start()
   is_minus = input.rest.starts_with(" ") and rest.starts_with("-") and not rest.starts_with("- ")
-  if is_minus { return false }
+  not is_minus and eat_one_of(edit input, ["to", "...", "..", "…", "-"])
+}
 
-  for sign in ["to", "...", "..", "…", "-"] {
+fn eat_one_of(edit input: Scanner, signs: [Str]) -> Bool {
+  for sign in signs {
     if eat_after_spaces(edit input, sign) { return true }
   }
 

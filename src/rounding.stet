@@ -20,6 +20,11 @@ pub fn Measurement.shifted(self, places: Int) -> Measurement {
   Measurement { value: @value.shifted(places), uncertainty: @uncertainty.shifted(places) }
 }
 
+// Whichever of the two has its first digit further to the left.
+pub fn Measurement.wider(self) -> Number {
+  if @value.magnitude() >= @uncertainty.magnitude() { @value } else { @uncertainty }
+}
+
 // Returns the nearest number that ends at `place`. A tie goes to the even digit.
 pub fn round_to(number: Number, place: Int) -> Number {
   digits = if place <= number.place {

@@ -2,6 +2,7 @@
 import ./number { Number }
 import ./prefix_choice { is_plain, is_plain_number }
 import ./quantity { Quantity }
+import ./rounding { Measurement }
 import ./spelling
 import ./unit { Factor, Unit }
 
@@ -13,7 +14,22 @@ pub fn write(quantity: Quantity) -> Text {
   match quantity.amount {
     :single(value) => number_text(value) + unit
     :range(from, to) => range_text(from, to, unit)
+    :uncertain(measurement) => measurement_text(measurement, unit)
   }
+}
+
+// The two numbers share any power of ten, so they still end at the same decimal place.
+fn measurement_text(measurement: Measurement, unit: Str) -> Text {
+  if is_plain(:uncertain(measurement)) {
+    return if unit.is_empty() { pair_text(measurement) } else { "({pair_text(measurement)}){unit}" }
+  }
+
+  exponent = measurement.wider().magnitude()
+  "({pair_text(measurement.shifted(-exponent))}){times_ten(exponent)}{unit}"
+}
+
+fn pair_text(measurement: Measurement) -> Text {
+  "{measurement.value.plain_text()}{space}±{space}{measurement.uncertainty.plain_text()}"
 }
 
 fn range_text(from: Number, to: Number, unit: Str) -> Text {

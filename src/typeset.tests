@@ -118,3 +118,46 @@ test "a range that's wrong or could mean two things is refused" {
   expect typeset("(1-2 ns") fails :unclosed_bracket
   expect typeset("(1-2 ns) s") fails :unit_in_brackets
 }
+
+test "an uncertainty can be typed in many ways" {
+  typed = each(
+    "1.234 ± 0.056 mJ",
+    "1.234+-0.056mJ",
+    "1.234 mJ +/- 56 uJ",
+    `1234 \pm 56 uJ`,
+    "(1.234 ± 0.056) mJ",
+    "(1.234 ± 0.056) x 10^-3 J",
+    "1.234e-3 ± 5.6e-5 J",
+    "1.234(56) mJ",
+    "1.234(56)e-3 J",
+    "1.234 mJ ± 0.056",
+    "1.23449 ± 0.05649 mJ",
+  )
+  expect shown(typed) == "(1.234 ± 0.056) mJ"
+}
+
+test "the prefix is chosen after rounding" {
+  expect shown("999.96 ± 0.3 fs") == "(1.0000 ± 0.0003) ps"
+  expect shown("123456 ± 1234 fs") == "(123.5 ± 1.2) ps"
+  expect shown("853 ± 120 fs") == "(0.85 ± 0.12) ps"
+  expect shown("80 MHz ± 1 Hz") == "(80.000000 ± 0.000001) MHz"
+  expect shown("0.000001 ± 0.005 V") == "(0 ± 5) mV"
+  expect shown("2.5 mm2 ± 30000 um2") == "(2.500 ± 0.030) mm²"
+}
+
+test "a value and its uncertainty share any power of ten" {
+  expect shown("5012 ± 100 K") == "(5.01 ± 0.10) × 10³ K"
+  expect shown("3 ± 4000 dB") == "(0.0 ± 4.0) × 10³ dB"
+  expect shown("-1.5e-9 ± 2e-10") == "(−1.5 ± 0.2) × 10⁻⁹"
+}
+
+test "a pure number needs no brackets" { expect shown("1.3 +- 0.05") == "1.30 ± 0.05" }
+
+test "an uncertainty that's wrong or could mean two things is refused" {
+  expect typeset(each("5 ± 0 J", "5 ± 0.00 J", "5 ± -1 J", "5(0) J")) fails :bad_uncertainty
+  expect typeset("5 J ± 1 W") fails :different_units
+  expect typeset("1.5 ± 0.2 x 10^-3 J") fails :doubtful_power_of_ten
+  expect typeset(each("± 5 J", "5 ± J", "5() J")) fails :no_number
+  expect typeset("5 +0.2/-0.1 mm") fails Problem.unexpected("+")
+  expect typeset("1-2 ± 0.1 mm") fails Problem.unexpected("±")
+}
