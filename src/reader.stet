@@ -6,6 +6,7 @@ import ./problem { Problem }
 import ./quantity { Amount, Quantity }
 import ./rounding { Measurement }
 import ./spelling
+import ./tolerance
 import ./unit { Unit }
 import ./unit_reader { eat_after_spaces, read_unit }
 
@@ -47,8 +48,7 @@ fn read_terms(edit input: Scanner) -> Quantity {
   }
 
   if eat_one_of(edit input, ["±", "+/-", "+-", `\pm`]) {
-    (value, uncertainty, unit) = in_one_unit(first, read_term(edit input))
-    return Quantity { amount: uncertain(value, uncertainty), unit }
+    return with_uncertainty(first, read_term(edit input))
   }
 
   if eat_range_sign(edit input) {
@@ -57,6 +57,16 @@ fn read_terms(edit input: Scanner) -> Quantity {
   }
 
   Quantity { amount: :single(first.number), unit: first.unit }
+}
+
+fn with_uncertainty(first: Term, second: Term) -> Quantity {
+  if tolerance.share_exponent(first.unit, second.unit) is some(exponent) {
+    uncertainty = tolerance.share_of(first.number, second.number.shifted(exponent))
+    return Quantity { amount: uncertain(first.number, uncertainty), unit: first.unit }
+  }
+
+  (value, uncertainty, unit) = in_one_unit(first, second)
+  Quantity { amount: uncertain(value, uncertainty), unit }
 }
 
 // An uncertainty of zero has no digit to round to.

@@ -161,3 +161,17 @@ test "an uncertainty that's wrong or could mean two things is refused" {
   expect typeset("5 +0.2/-0.1 mm") fails Problem.unexpected("+")
   expect typeset("1-2 ± 0.1 mm") fails Problem.unexpected("±")
 }
+
+test "a tolerance may be a share of the value" {
+  expect shown("100 mJ ± 2%") == "(100 ± 2) mJ"
+  expect shown("100.0 mJ ± 2%") == "(100.0 ± 2.0) mJ"
+  expect shown("-75 mV +/- 2 percent") == "(−75.0 ± 1.5) mV"
+  expect shown("1.234 J/cm2 ± 5 %") == "(1.234 ± 0.062) J/cm²"
+  expect shown("80 MHz ± 10 ppm") == "(80.0000 ± 0.0008) MHz"
+  expect typeset(each("0 J ± 2 %", "5 J ± 0 %", "5 J ± -2 %")) fails :bad_uncertainty
+}
+
+test "a percentage isn't a share of a ratio, a level or a temperature" {
+  expect shown(each("50 ± 2 %", "50 % ± 2 %")) == "(50 ± 2) %"
+  expect typeset(each("50 % ± 2 ppm", "10 dBm ± 2 %", "25 °C ± 2 %")) fails :different_units
+}
