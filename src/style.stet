@@ -33,7 +33,9 @@ fn pair_text(measurement: Measurement) -> Text {
 }
 
 fn range_text(from: Number, to: Number, unit: Str) -> Text {
-  if not is_plain(:range(from, to)) { return wide_range_text(from, to, unit) }
+  if [from, to].any(end => not end.is_zero() and not is_plain_number(end)) {
+    return wide_range_text(from, to, unit)
+  }
 
   // A dash is hard to tell from a minus.
   if from.is_negative or to.is_negative {

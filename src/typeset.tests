@@ -1,3 +1,4 @@
+import random
 import ./problem { Problem }
 
 // With ordinary spaces, so that the cases are easy to read.
@@ -108,6 +109,7 @@ test "a zero end doesn't choose the prefix" {
   expect shown("0.0-5.0 V") == "0.0–5.0 V"
   expect shown("0 to 5 x 10^3 s") == "0 s to 5 × 10³ s"
   expect shown("0-0 mJ") == "0–0 mJ"
+  expect shown("-.0 Ms^2 to -0 s^2") == "0–0 s²"
 }
 
 test "a range that's wrong or could mean two things is refused" {
@@ -174,4 +176,34 @@ test "a tolerance may be a share of the value" {
 test "a percentage isn't a share of a ratio, a level or a temperature" {
   expect shown(each("50 ± 2 %", "50 % ± 2 %")) == "(50 ± 2) %"
   expect typeset(each("50 % ± 2 ppm", "10 dBm ± 2 %", "25 °C ± 2 %")) fails :different_units
+}
+
+const fragments = [
+  "0", "1", "5", "99", "250", ".", "e", "-", " ", " ", "±", " to ", "(", ")", "x10^", "^", "²", "⁻",
+  "/", "*", "m", "fs", "J", "cm", "%", "°", "C", "dB",
+]
+
+// Most of these can't be read, which mustn't cause a panic either.
+test "the house style reads back unchanged, from any jumble that can be read" (seed: u64) {
+  var rng = random.new(seed)
+  for _ in 0..2000 {
+    var typed = "{rng.below(20)}"
+    for _ in 0..rng.below(8) { typed.add(fragments[rng.below(fragments.size)]) }
+    written = typeset(typed) catch _ { continue }
+    if has_power_past_999(written) {
+      expect typeset(written) fails :exponent_too_large
+    } else {
+      expect (typed, typeset(written)) == (typed, written)
+    }
+  }
+}
+
+fn has_power_past_999(written: Str) -> Bool {
+  written.char_list()
+    .split_where(char => not "⁰¹²³⁴⁵⁶⁷⁸⁹".char_list().has(char))
+    .any(run => run.size > 3)
+}
+
+test "the limit on a power of ten is on what's typed, and not on what's written" {
+  expect shown("12e999") == "1.2 × 10¹⁰⁰⁰"
 }

@@ -1,0 +1,133 @@
+#!/usr/bin/env python3
+"""Gives the built program random quantities, and checks what it prints in exact fractions.
+
+This is written from the rules in NOTES.md, and shares nothing with the program.
+"""
+import os
+import random
+import re
+import subprocess
+from decimal import ROUND_HALF_EVEN, Context, Decimal, getcontext
+from fractions import Fraction
+
+getcontext().prec = 200
+rng = random.Random(1)
+
+PREFIXES = {
+    "q": -30, "r": -27, "y": -24, "z": -21, "a": -18, "f": -15, "p": -12, "n": -9, "µ": -6,
+    "m": -3, "c": -2, "d": -1, "": 0, "da": 1, "h": 2, "k": 3, "M": 6, "G": 9, "T": 12, "P": 15,
+    "E": 18, "Z": 21, "Y": 24, "R": 27, "Q": 30,
+}
+COMMON_PREFIXES = ["f", "p", "n", "µ", "m", "c", "", "k", "M"]
+SHAPES = [
+    [("s", 1)], [("s", 2)], [("m", 1)], [("m", 2)], [("m", 3)], [("m", -1)], [("g", 1)],
+    [("Hz", 1)], [("J", 1), ("m", -2)], [("m", 2), ("W", -1)], [("m", 1), ("rad", 1)],
+    [("s", 1), ("m", -1), ("K", -1)], [],
+]
+LOWERED = str.maketrans("⁰¹²³⁴⁵⁶⁷⁸⁹⁻−\u00a0", "0123456789-- ")
+NUMBER = r"(-?\d+(?:\.\d+)?)"
+POWER = r"(?: × 10(-?\d+))?"
+
+
+def type_term(shape, is_uncertainty=False):
+    """Returns a number and a unit as typed, and the same in unprefixed units."""
+    digits = "".join(rng.choices("00599123478", k=rng.choice([1, 1, 2, 3, 4, 6, 30])))
+    if is_uncertainty and int(digits) == 0:
+        digits += "1"
+    point = rng.randint(0, len(digits))
+    sign = "" if is_uncertainty else rng.choice(["", "", "-"])
+    number = f"{sign}{digits[:point]}.{digits[point:]}".rstrip(".")
+    if rng.random() < 0.3:
+        number += f"e{rng.randint(-12, 12)}"
+
+    factors, scale = [], 0
+    for base, power in shape:
+        prefix = rng.choice(COMMON_PREFIXES if rng.random() < 0.9 else list(PREFIXES))
+        factors.append(f"{prefix}{base}^{power}")
+        scale += PREFIXES[prefix] * power
+    return f"{number} {'*'.join(factors)}", Decimal(number).scaleb(scale)
+
+
+def printed_scale(unit, shape):
+    above, _, below = (unit or "").partition("/")
+    factors = [(f, 1) for f in above.split("·") if f]
+    factors += [(f, -1) for f in below.strip("()").split("·") if f]
+    assert len(factors) == len(shape)
+    scale = 0
+    for (factor, sign), (base, power) in zip(factors, shape):
+        prefix, printed_power = re.fullmatch(rf"(\w*?){base}(-?\d)?", factor).groups()
+        assert sign * int(printed_power or 1) == power
+        scale += PREFIXES[prefix] * power
+    return scale
+
+
+def printed_number(digits, power, unit, shape):
+    return Decimal(digits).scaleb(int(power or 0) + printed_scale(unit, shape))
+
+
+def place(number):
+    return number.as_tuple().exponent
+
+
+def assert_same(printed, typed):
+    assert Fraction(printed) == Fraction(typed)
+    assert printed.as_tuple().digits == typed.as_tuple().digits
+
+
+def check_single(line, shape, value):
+    printed = printed_number(*re.fullmatch(rf"{NUMBER}{POWER}(?: (\S+))?", line).groups(), shape)
+    assert_same(printed, value)
+    assert place(printed) == place(value)
+
+
+def check_range(line, shape, start, end):
+    if " to " in line:
+        # The \3 is the first end's unit again.
+        pattern = rf"{NUMBER}{POWER}( \S+|) to {NUMBER}{POWER}\3"
+        low, low_power, unit, high, high_power = re.fullmatch(pattern, line).groups()
+    else:
+        low, high, unit = re.fullmatch(rf"{NUMBER}–{NUMBER}( \S+|)", line).groups()
+        low_power = high_power = None
+    assert_same(printed_number(low, low_power, unit.strip(), shape), start)
+    assert_same(printed_number(high, high_power, unit.strip(), shape), end)
+
+
+def check_uncertain(line, shape, value, uncertainty):
+    pattern = rf"\(?{NUMBER} ± {NUMBER}\)?{POWER}(?: (\S+))?"
+    *numbers, power, unit = re.fullmatch(pattern, line).groups()
+    printed_value, printed_uncertainty = (printed_number(n, power, unit, shape) for n in numbers)
+    assert place(printed_value) == place(printed_uncertainty)
+
+    expected = Context(prec=2, rounding=ROUND_HALF_EVEN).plus(uncertainty)
+    assert_same(printed_uncertainty, expected)
+    assert_same(printed_value, value.quantize(expected, ROUND_HALF_EVEN))
+
+
+def random_case():
+    shape = rng.choice(SHAPES)
+    kind = rng.choice([check_single, check_range, check_uncertain])
+    first, value = type_term(shape)
+    if kind is check_single:
+        return first, kind, (shape, value)
+    second, other = type_term(shape, is_uncertainty=kind is check_uncertain)
+    return f"{first} {'to' if kind is check_range else '+/-'} {second}", kind, (shape, value, other)
+
+
+def typeset(quantities):
+    note = "".join(f"[[{quantity}]]\n" for quantity in quantities)
+    run = subprocess.run([os.environ["PROGRAM"]], input=note.encode(), capture_output=True)
+    assert run.returncode == 0, run.stderr.decode()[:1000]
+    lines = run.stdout.decode().splitlines()
+    assert len(lines) == len(quantities)
+    return lines
+
+
+cases = [random_case() for _ in range(30_000)]
+lines = typeset([typed for typed, _, _ in cases])
+for (typed, check, facts), line, again in zip(cases, lines, typeset(lines)):
+    try:
+        check(line.translate(LOWERED), *facts)
+        assert again == line, f"marked again, it becomes {again}"
+    except Exception:
+        print(f"[[{typed}]] became {line}")
+        raise
