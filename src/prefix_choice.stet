@@ -1,10 +1,12 @@
 // Picks the prefix that makes a quantity easiest to read.
 import ./number { Number }
-import ./quantity { Amount, Quantity }
+import ./quantity { Amount, Quantity, is_same_quantity }
 import ./unit { Base, Prefix }
 
 // Only the first factor's prefix changes. The rest are conventions, as in J/cm² and cm⁻¹.
 pub fn with_best_prefix(quantity: Quantity) -> Quantity {
+  claim is_same_quantity(result, quantity)
+
   first = quantity.unit.factors.first() else return quantity
   if first.power < 0 or not first.base.takes_prefix() { return quantity }
 

@@ -19,8 +19,42 @@ pub fn Amount.shifted(self, places: Int) -> Amount {
 // The same quantity, with another prefix on the first factor of its unit.
 pub fn Quantity.with_prefix(self, prefix: Prefix) -> Quantity {
   require not @unit.is_empty()
+  claim is_same_quantity(result, self)
+  claim result.unit.factors[0].prefix == prefix
 
   var unit = @unit
   unit.factors[0].prefix = prefix
   Quantity { amount: @amount.shifted(@unit.scale() - unit.scale()), unit }
+}
+
+// The two differ only in their prefixes, and in where that puts the decimal point.
+pub spec fn is_same_quantity(a: Quantity, b: Quantity) -> Bool {
+  has_same_bases(a.unit, b.unit) and match (a.amount, b.amount) {
+    (:single(x), :single(y)) => is_same_number(x, a.unit, y, b.unit)
+    (:range(x_from, x_to), :range(y_from, y_to)) => {
+      is_same_number(x_from, a.unit, y_from, b.unit) and is_same_number(x_to, a.unit, y_to, b.unit)
+    }
+    (:uncertain(x), :uncertain(y)) => {
+      is_same_number(x.value, a.unit, y.value, b.unit)
+        and is_same_number(x.uncertainty, a.unit, y.uncertainty, b.unit)
+    }
+    else => false
+  }
+}
+
+// The same sign and significant digits, and the last digit is worth the same in both.
+pub spec fn is_same_number(a: Number, a_unit: Unit, b: Number, b_unit: Unit) -> Bool {
+  a.is_negative == b.is_negative
+    and a.digits == b.digits
+    and unprefixed_place(a, a_unit) == unprefixed_place(b, b_unit)
+}
+
+spec fn unprefixed_place(number: Number, unit: Unit) -> Int {
+  number.place + unit.factors.sum(factor => factor.prefix.exponent * factor.power)
+}
+
+pub spec fn has_same_bases(a: Unit, b: Unit) -> Bool {
+  a.factors.size == b.factors.size and every at in 0..a.factors.size {
+    a.factors[at].base == b.factors[at].base and a.factors[at].power == b.factors[at].power
+  }
 }

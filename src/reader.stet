@@ -3,7 +3,7 @@ import scan { Scanner }
 import ./number { Number }
 import ./number_reader { read_exponent, read_last_digits, read_number }
 import ./problem { Problem }
-import ./quantity { Amount, Quantity }
+import ./quantity { Amount, Quantity, has_same_bases, is_same_number }
 import ./rounding { Measurement }
 import ./spelling
 import ./tolerance
@@ -105,6 +105,14 @@ fn eat_one_of(edit input: Scanner, signs: [Str]) -> Bool {
 
 // Returns both numbers in one unit. If only one of them has a unit, it's for both.
 fn in_one_unit(first: Term, second: Term) -> (Number, Number, Unit) {
+  claim if succeeds {
+    is_kept(first, result.0, result.2) and is_kept(second, result.1, result.2)
+  }
+
+  claim if succeeds {
+    result.2 == if first.unit.is_empty() { second.unit } else { first.unit }
+  }
+
   if first.unit.is_empty() {
     // In "1 to 5 x 10^3 Hz", the power of ten might be for both as well.
     is_doubtful = first.notation == :plain and second.notation == :times_ten
@@ -116,6 +124,11 @@ fn in_one_unit(first: Term, second: Term) -> (Number, Number, Unit) {
   if not first.unit.is_like(second.unit) { fail Problem.different_units }
 
   (first.number, second.number.shifted(second.unit.scale() - first.unit.scale()), first.unit)
+}
+
+spec fn is_kept(term: Term, number: Number, unit: Unit) -> Bool {
+  if term.unit.factors.size == 0 { return number == term.number }
+  has_same_bases(unit, term.unit) and is_same_number(number, unit, term.number, term.unit)
 }
 
 // A zero has no significant digits to keep, so it shows no more decimals than the range's other

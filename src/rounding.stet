@@ -2,6 +2,8 @@
 import ./number { Digit, Number }
 
 pub type Measurement { pub readonly value: Number, pub readonly uncertainty: Number }
+  claim @value.place == @uncertainty.place
+  claim 1 <= @uncertainty.digits.size <= 2 and not @uncertainty.is_negative
 
 // The uncertainty keeps at most two significant digits, and the value ends where it does.
 pub fn Measurement.new(value: Number, uncertainty: Number) -> Measurement {
