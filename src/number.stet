@@ -1,4 +1,5 @@
 // Decimal numbers, kept as their digits, so that nothing is ever rounded in binary.
+import ./digit_values { only_zeros_are_zero, whole, whole_splits }
 
 pub type Digit = u8 where it <= 9
 
@@ -10,7 +11,11 @@ pub data Number { is_negative: Bool, digits: Digits, place: Int }
 
 // Drops leading zeros, and the sign of a zero.
 pub fn Number.new(is_negative: Bool, digits: [Digit], place: Int) -> Number {
+  claim whole(result.digits) == whole(digits)
+
   first = digits.find_where(digit => digit != 0) else digits.size
+  proof whole_splits(digits, first)
+  proof only_zeros_are_zero(digits[..first])
   Number { is_negative: is_negative and first < digits.size, digits: copy digits[first..], place }
 }
 

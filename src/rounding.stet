@@ -1,4 +1,7 @@
 // Rounds a value and its uncertainty to the same decimal place, by their digits alone.
+import ./digit_values {
+  nines_are_one_short, only_zeros_are_zero, powers_grow, ten_to, whole, whole_splits,
+}
 import ./number { Digit, Number }
 
 pub type Measurement { pub readonly value: Number, pub readonly uncertainty: Number }
@@ -8,6 +11,8 @@ pub type Measurement { pub readonly value: Number, pub readonly uncertainty: Num
 // The uncertainty keeps at most two significant digits, and the value ends where it does.
 pub fn Measurement.new(value: Number, uncertainty: Number) -> Measurement {
   require not uncertainty.is_zero() and not uncertainty.is_negative
+  claim is_rounded(result.value, value) and is_rounded(result.uncertainty, uncertainty)
+  claim result.uncertainty.digits.size == min(uncertainty.digits.size, 2)
 
   place = uncertainty.place + max(uncertainty.digits.size - 2, 0)
   var rounded = round_to(uncertainty, place)
@@ -29,8 +34,10 @@ pub fn Measurement.wider(self) -> Number {
 
 // Returns the nearest number that ends at `place`. A tie goes to the even digit.
 pub fn round_to(number: Number, place: Int) -> Number {
+  claim result.place == place and is_rounded(result, number)
+
   digits = if place <= number.place {
-    number.digits + List.filled(number.place - place, Digit(0))
+    with_zeros(number.digits, number.place - place)
   } else {
     rounded_off(number.digits, place - number.place)
   }
@@ -41,11 +48,18 @@ pub fn round_to(number: Number, place: Int) -> Number {
 // Drops the last `count` digits.
 fn rounded_off(digits: [Digit], count: Int) -> List<Digit> {
   require count > 0
+  claim is_nearest(whole(result), ten_to(count), whole(digits))
 
-  if count > digits.size { return [] }
+  if count > digits.size {
+    proof powers_grow(digits.size, count)
+    return []
+  }
 
   kept = digits[..digits.size - count]
   dropped = digits[digits.size - count..]
+  proof whole_splits(digits, kept.size)
+  proof whole_splits(dropped, 1)
+  proof only_zeros_are_zero(dropped[1..])
   is_odd = kept.last() is some(last) and last % 2 == 1
   is_up = if dropped[0] == 5 {
     is_odd or dropped[1..].any(digit => digit != 0)
@@ -57,8 +71,44 @@ fn rounded_off(digits: [Digit], count: Int) -> List<Digit> {
 }
 
 fn plus_one(digits: [Digit]) -> List<Digit> {
-  at = digits.find_last_where(digit => digit != 9)
-    else return [Digit(1)] + List.filled(digits.size, Digit(0))
+  claim whole(result) == whole(digits) + 1
 
-  digits[..at] + [Digit(digits[at] + 1)] + List.filled(digits.size - at - 1, Digit(0))
+  // The nines at the end become zeros, and the digit before them goes up.
+  end = if digits.find_last_where(digit => digit != 9) is some(at) { at + 1 } else { 0 }
+  raised: List<Digit> = if end == 0 {
+    [1]
+  } else {
+    digits[..end - 1] + [Digit(digits[end - 1] + 1)]
+  }
+
+  prove whole(raised) == whole(digits[..end]) + 1
+  proof whole_splits(digits, end)
+  proof nines_are_one_short(digits[end..])
+  with_zeros(raised, digits.size - end)
+}
+
+fn with_zeros(digits: [Digit], count: Size) -> List<Digit> {
+  claim whole(result) == whole(digits) * ten_to(count)
+
+  longer = digits + List.filled(count, Digit(0))
+  proof whole_splits(longer, digits.size)
+  proof only_zeros_are_zero(longer[digits.size..])
+  longer
+}
+
+// No number that ends at the same place is nearer to the exact one.
+spec fn is_rounded(rounded: Number, exact: Number) -> Bool {
+  has_right_sign = rounded.is_negative == (exact.is_negative and rounded.digits.size > 0)
+  has_right_sign
+    and if rounded.place <= exact.place {
+      whole(rounded.digits) == whole(exact.digits) * ten_to(exact.place - rounded.place)
+    } else {
+      is_nearest(whole(rounded.digits), ten_to(rounded.place - exact.place), whole(exact.digits))
+    }
+}
+
+// So many steps miss the exact number by less than half a step, or by half if they're even.
+spec fn is_nearest(steps: Int, step: Int, exact: Int) -> Bool {
+  miss = max(steps * step - exact, exact - steps * step)
+  2 * miss < step or (2 * miss == step and steps % 2 == 0)
 }

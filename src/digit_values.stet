@@ -1,0 +1,36 @@
+// What a list of digits is worth. Only claims use this, since the program never works it out.
+import ./number { Digit }
+
+pub spec fn ten_to(power: Int) -> Int {
+  claim result >= 1
+
+  if power <= 0 { 1 } else { 10 * ten_to(power - 1) }
+}
+
+pub spec fn whole(digits: [Digit]) -> Int {
+  claim 0 <= result < ten_to(digits.size)
+
+  last = digits.last() else return 0
+  10 * whole(digits[..digits.size - 1]) + last
+}
+
+pub proof fn whole_splits(digits: [Digit], at: Int) {
+  require 0 <= at <= digits.size
+  claim whole(digits) == whole(digits[..at]) * ten_to(digits.size - at) + whole(digits[at..])
+
+  if at < digits.size { whole_splits(digits[..digits.size - 1], at) }
+}
+
+pub proof fn only_zeros_are_zero(digits: [Digit]) {
+  claim (whole(digits) == 0) == every digit in digits { digit == 0 }
+}
+
+pub proof fn nines_are_one_short(digits: [Digit]) {
+  require every digit in digits { digit == 9 }
+  claim whole(digits) == ten_to(digits.size) - 1
+}
+
+pub proof fn powers_grow(low: Int, high: Int) {
+  require 0 <= low < high
+  claim 10 * ten_to(low) <= ten_to(high)
+}
