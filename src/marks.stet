@@ -7,8 +7,15 @@ const closer = "]]"
 pub data Piece { typed: Str, is_mark: Bool }
 
 pub fn split(note: Str) -> List<Piece> {
+  claim result.flat_map(piece => piece.typed.bytes) == note.bytes
+  claim every piece in result {
+    if piece.is_mark { piece.typed.starts_with("[[") }
+  }
+
   var pieces = List<Piece>(), done = 0
   while find_opener(note, done) is some(start) {
+    invariant pieces.flat_map(piece => piece.typed.bytes) == note.bytes[..done]
+
     end = start + mark_size(note[start..])
     pieces.push(Piece { typed: note[done..start], is_mark: false })
     pieces.push(Piece { typed: note[start..end], is_mark: true })

@@ -8,24 +8,38 @@ pub data Position { line: Int = 1, column: Int = 1 }
 pub data Flag { position: Position, mark: Text, problem: Problem }
 pub data Typeset { text: Text, flags: List<Flag> }
 
+// What a piece of the note is printed as.
+type Outcome { text: Text, problem: Problem? = none }
+
 pub fn typeset_note(note: Str) -> Typeset {
+  claim result.text.bytes == marks.split(note).flat_map(piece => rewrite(piece).text.bytes)
+  claim result.flags.size == marks.split(note).count(piece => rewrite(piece).problem is not none)
+
   var text = "", flags = List<Flag>(), position = Position {}
   for piece in marks.split(note) {
-    written = rewrite(piece) catch problem {
+    outcome = rewrite(piece)
+    text.add(outcome.text)
+    if outcome.problem is some(problem) {
       flags.push(Flag { position, mark: piece.typed, problem })
-      copy piece.typed
     }
 
-    text.add(written)
     position.advance(piece.typed)
   }
 
   Typeset { text, flags }
 }
 
-fn rewrite(piece: marks.Piece) -> Text {
-  if not piece.is_mark { return piece.typed }
-  typeset(marks.contents(piece.typed) else fail Problem.unclosed_mark)
+fn rewrite(piece: marks.Piece) -> Outcome {
+  claim if not piece.is_mark { result.text == piece.typed and result.problem is none }
+  claim if result.problem is not none { result.text == piece.typed }
+
+  if not piece.is_mark { return Outcome { text: piece.typed } }
+  text = typeset_mark(piece.typed) catch problem { return Outcome { text: piece.typed, problem } }
+  Outcome { text }
+}
+
+fn typeset_mark(mark: Str) -> Text {
+  typeset(marks.contents(mark) else fail Problem.unclosed_mark)
 }
 
 fn Position.advance(edit self, passed: Str) {
