@@ -42,25 +42,26 @@ fn read_divisor(edit input: Scanner) -> List<Factor> {
 }
 
 fn read_product(edit input: Scanner, is_divisor: Bool) -> List<Factor> {
-  var last = read_factor(edit input, is_divisor)
-  var factors: List<Factor> = [last]
+  var factors = List<Factor>(), is_spaced = false, last_word = ""
   loop {
-    has_star = eat_after_spaces(edit input, "*")
-    if not has_star and not starts_unit(input) { return factors }
-
     word = copy next_word(input)
     factor = read_factor(edit input, is_divisor)
-    if not has_star and factor.power == 1 { check_spaced_product(last, word) }
+
+    // A divisor's brackets already show that it's a product, as in W/(m K).
+    if is_spaced and not is_divisor and factor.power > 0 { check_spaced_product(last_word, word) }
     factors.push(factor)
-    last = factor
+    last_word = if factor.power == 1 { word } else { "" }
+
+    is_spaced = not eat_after_spaces(edit input, "*")
+    if is_spaced and not starts_unit(input) { return factors }
   }
 }
 
 // A space multiplies, but "5 m W" is likelier to be milliwatts, and "5 mJ min" a minimum.
-fn check_spaced_product(before: Factor, word: Str) {
+fn check_spaced_product(last_word: Str, word: Str) {
   if word is "min" | "in" | "as" | "am" { fail Problem.doubtful_product(word) }
-  if before == (Factor { prefix: :unprefixed, base: :metre, power: 1 }) {
-    fail Problem.doubtful_product("m")
+  if not last_word.is_empty() and unit_names.look_up(last_word + word) is not none {
+    fail Problem.doubtful_product(last_word)
   }
 }
 
@@ -98,7 +99,7 @@ fn starts_hyphen_power(input: Scanner) -> Bool {
   if ahead.rest.starts_with(".") { return ahead.rest.starts_with("..") }
   if not ahead.eat_token("*") and not starts_unit(ahead) { return true }
 
-  _ = read_word(edit ahead)
+  if unit_names.look_up(read_word(edit ahead)) is none { return false }
   ["-", "^-", "^(-", "^\{-"].any(minus => ahead.rest.starts_with(minus))
 }
 

@@ -39,6 +39,7 @@ test "the middle of a range is left" {
   expect read("ns to 5") == "ns:1| to 5"
   expect read("ns-2 ns") == "ns:1|-2 ns"
   expect read("ns-2.5") == "ns:1|-2.5"
+  expect read("ns-2e-3 ns") == "ns:1|-2e-3 ns"
   expect read("ns-20") == "ns:1|-20"
   expect read("s-2 min") == "s:1|-2 min"
   expect read("W/m-2") == "W:1 m:-1|-2"
@@ -54,6 +55,10 @@ test "a unit that's wrong or could mean two things is refused" {
   expect read(each("J/kg K", "J/kg*K", "J/(kg) K")) fails :product_after_slash
   expect read("m W") fails Problem.doubtful_product("m")
   expect read("mJ min") fails Problem.doubtful_product("min")
+  expect read("T W") fails Problem.doubtful_product("T")
+  expect read("m m^2") fails Problem.doubtful_product("m")
+  expect read("W/(m K)") == "W:1 m:-1 K:-1"
+  expect read("m2 K") == "m:2 K:1"
   expect read("m*W") == "m:1 W:1"
   expect read("m s-1") == "m:1 s:-1"
 }
