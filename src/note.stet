@@ -31,6 +31,10 @@ pub fn typeset_note(note: Str) -> Typeset {
 
 fn rewrite(piece: marks.Piece) -> Outcome {
   claim if not piece.is_mark { result.text == piece.typed and result.problem is none }
+  claim if piece.is_mark {
+    (result.problem is not none) == (typeset_mark(piece.typed) fails _)
+  }
+
   claim if result.problem is not none { result.text == piece.typed }
 
   if not piece.is_mark { return Outcome { text: piece.typed } }
