@@ -29,8 +29,3 @@ pub proof fn nines_are_one_short(digits: [Digit]) {
   require every digit in digits { digit == 9 }
   claim whole(digits) == ten_to(digits.size) - 1
 }
-
-pub proof fn powers_grow(low: Int, high: Int) {
-  require 0 <= low < high
-  claim 10 * ten_to(low) <= ten_to(high)
-}

@@ -1,7 +1,5 @@
 // Rounds a value and its uncertainty to the same decimal place, by their digits alone.
-import ./digit_values {
-  nines_are_one_short, only_zeros_are_zero, powers_grow, ten_to, whole, whole_splits,
-}
+import ./digit_values { nines_are_one_short, only_zeros_are_zero, ten_to, whole, whole_splits }
 import ./number { Digit, Number }
 
 pub type Measurement { pub readonly value: Number, pub readonly uncertainty: Number }
@@ -50,10 +48,7 @@ fn rounded_off(digits: [Digit], count: Int) -> List<Digit> {
   require count > 0
   claim is_nearest(whole(result), ten_to(count), whole(digits))
 
-  if count > digits.size {
-    proof powers_grow(digits.size, count)
-    return []
-  }
+  if count > digits.size { return [] }
 
   kept = digits[..digits.size - count]
   dropped = digits[digits.size - count..]
@@ -81,7 +76,6 @@ fn plus_one(digits: [Digit]) -> List<Digit> {
     digits[..end - 1] + [Digit(digits[end - 1] + 1)]
   }
 
-  prove whole(raised) == whole(digits[..end]) + 1
   proof whole_splits(digits, end)
   proof nines_are_one_short(digits[end..])
   with_zeros(raised, digits.size - end)
