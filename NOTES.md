@@ -16,3 +16,29 @@ The brief doesn't give the marks or the house style. These are the choices that 
 4. Both ends of a range share one unit.
 5. A mark that can't be read stays as I typed it, and I'm told where it is.
 6. Nothing outside the marks changes.
+
+## Other rules
+Marks
+- A mark may wrap across lines, and its quantity is then printed on one. It has to close before the next one opens.
+- `\[[` opens no mark, and is printed as it is, with its backslash.
+
+Reading
+- A comma in a number is flagged. Digits before the point may be in groups of three, as in `12 500`.
+- A typed power of ten is from −999 to 999, so that a short mark can't call for endless zeros. A unit's power is a whole number from −9 to 9, and not 0. There's no limit on digits.
+- If only one of two numbers has a unit, it's for both. If both have one, they may differ only in their prefixes.
+- A power of ten belongs to its own number, unless it follows brackets. `1 to 5 x 10^3 Hz` is flagged, since it may be meant for both.
+- A hyphen and one digit right after a unit are a power, as in `cm-1`, unless a unit with a positive power follows, as in `1 ns-2 ns`.
+- These are flagged, since each could mean two things: `J/kg K`, `5 m W`, `5 mJ min`, `5 -0.1 mm` and a bare `C`.
+- An uncertainty that's zero, negative or different on each side is flagged.
+- A tolerance in %, ppm or ppb is a share of the value. `50 % ± 2 %` and `50 ± 2 %` are percentage points, and a share of a level in decibels, °C or °F is flagged.
+
+Prefixes
+- Only the first unit above the slash changes its prefix, so `/cm²` and `cm⁻¹` stay.
+- Of the prefixes that add no zeros, the one that brings the number nearest to the span from 1 to 999 wins, and the smaller one in a tie. Both ends of a range count. Of a value and its uncertainty, the larger counts.
+- Prefixes go in steps of a thousand, and each unit has its own span of them, in src/unit.stet. So there are no kiloseconds. Centimetres are used where they read better than any other, as in `10 cm`.
+- If every prefix would add zeros or leave the number below 0.0001, it's written with a power of ten and no prefix, or in kilograms.
+
+Writing
+- Spaces in a quantity are no-break spaces, apart from those around "to". A degree of angle has none. A plus sign is dropped, and so is the minus of a zero.
+- A range keeps its direction. If it has a minus or a power of ten, it's written with "to", and the unit is repeated.
+- An end of a range that's zero has no say in the prefix, and shows no more decimals than the other end.
