@@ -26,6 +26,24 @@ test "flags go to standard error, and the whole note is still printed" with scen
   })
 }
 
+test "a doubtful power of ten stays as typed, and its flag says where it is" with scenarios {
+  with_tool(() => {
+    advice = "if the power of ten is for both numbers, put them in brackets"
+    expect run_command("", input: "Focus to [[2-3e14 W/cm2]].\n") == CommandResult {
+      exit_code: 1,
+      stdout: "Focus to [[2-3e14 W/cm2]].\n",
+      stderr: "<stdin>:1:10: [[2-3e14 W/cm2]]: {advice}\n",
+    }
+
+    write_file("note.txt", "Pulses of [[1500 fs]]\nat [[1.5 +- 0.2e3 W]].\n")
+    expect run_command("note.txt") == CommandResult {
+      exit_code: 1,
+      stdout: "Pulses of 1.500\u{a0}ps\nat [[1.5 +- 0.2e3 W]].\n",
+      stderr: "note.txt:2:4: [[1.5 +- 0.2e3 W]]: {advice}\n",
+    }
+  })
+}
+
 test "a flag quotes only the start of a long mark" with scenarios {
   with_tool(() => {
     expect run_command("", input: "[[{"é".repeat(100)}]]").stderr

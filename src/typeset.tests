@@ -164,6 +164,29 @@ test "an uncertainty that's wrong or could mean two things is refused" {
   expect typeset("1-2 ± 0.1 mm") fails Problem.unexpected("±")
 }
 
+test "a power of ten that may be for one number or for both is refused" {
+  typed = each(
+    "2-3e14 W/cm2",
+    "1.5 +- 0.2e3 W",
+    "1.5 +- 0.2e-3 J",
+    "1.5 ± 0.2E-3 J",
+    "(1 to 5e3) Hz",
+    "1.5 +/- 2e-3",
+    "-2..2e-3 V",
+  )
+  expect typeset(typed) fails :doubtful_power_of_ten
+}
+
+test "a power of ten that can mean only one thing is read" {
+  expect shown(each("(2-3)e14 W/cm2", "2e14-3e14 W/cm2")) == "0.2–0.3 PW/cm²"
+  expect shown("1.5 J +- 2e-3 J") == "(1.500 ± 0.002) J"
+  expect shown("1.5e3 +- 20 W") == "(1.500 ± 0.020) kW"
+  expect shown("1.5(2)e3 W") == "(1.5 ± 0.2) kW"
+  expect shown("0 to 5e3 Hz") == "0–5 kHz"
+  expect shown("1 to 10^3 Hz") == "0.001–1 kHz"
+  expect shown("1-2eV") == "1–2 eV"
+}
+
 test "a tolerance may be a share of the value" {
   expect shown("100 mJ ± 2%") == "(100 ± 2) mJ"
   expect shown("100.0 mJ ± 2%") == "(100.0 ± 2.0) mJ"
