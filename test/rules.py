@@ -25,27 +25,45 @@ SHAPES = [
     [("s", 1), ("m", -1), ("K", -1)], [],
 ]
 LOWERED = str.maketrans("⁰¹²³⁴⁵⁶⁷⁸⁹⁻−\u00a0", "0123456789-- ")
+RAISED = str.maketrans("0123456789-", "⁰¹²³⁴⁵⁶⁷⁸⁹⁻")
+RANGE_SIGNS = [" to ", "-", " – ", " .. "]
+PLUS_MINUS_SIGNS = [" +/- ", "+-", " ± ", r" \pm "]
 NUMBER = r"(-?\d+(?:\.\d+)?)"
 POWER = r"(?: × 10(-?\d+))?"
 
 
-def type_term(shape, is_uncertainty=False):
-    """Returns a number and a unit as typed, and the same in unprefixed units."""
+def type_number(is_uncertainty=False):
+    """Returns a number as typed, its value, and its form."""
+    sign = "" if is_uncertainty else rng.choice(["", "", "-"])
+    power = rng.randint(-12, 12)
+    if rng.random() < 0.05:
+        return f"{sign}10{type_raised(power)}", Decimal(f"{sign}1e{power}"), "bare power"
+
     digits = "".join(rng.choices("00599123478", k=rng.choice([1, 1, 2, 3, 4, 6, 30])))
     if is_uncertainty and int(digits) == 0:
         digits += "1"
     point = rng.randint(0, len(digits))
-    sign = "" if is_uncertainty else rng.choice(["", "", "-"])
     number = f"{sign}{digits[:point]}.{digits[point:]}".rstrip(".")
-    if rng.random() < 0.3:
-        number += f"e{rng.randint(-12, 12)}"
+    if rng.random() < 0.7:
+        return number, Decimal(number), "plain"
 
+    times = rng.choice([" x ", "X", "*", " × ", "·"])
+    suffix = rng.choice([f"e{power}", f"E{power:+}", f"{times}10{type_raised(power)}"])
+    return number + suffix, Decimal(number).scaleb(power), "digits and power"
+
+
+def type_raised(power):
+    return rng.choice([f"^{power}", f"^({power})", f"**{power}", str(power).translate(RAISED)])
+
+
+def type_unit(shape):
+    """Returns a unit as typed, and the power of ten that its prefixes come to."""
     factors, scale = [], 0
     for base, power in shape:
         prefix = rng.choice(COMMON_PREFIXES if rng.random() < 0.9 else list(PREFIXES))
         factors.append(f"{prefix}{base}^{power}")
         scale += PREFIXES[prefix] * power
-    return f"{number} {'*'.join(factors)}", Decimal(number).scaleb(scale)
+    return "*".join(factors), scale
 
 
 def printed_scale(unit, shape):
@@ -104,25 +122,55 @@ def check_uncertain(line, shape, value, uncertainty):
 
 
 def random_case():
+    """Returns a quantity as typed, its check and the facts for it. A doubtful one has no check."""
     shape = rng.choice(SHAPES)
     kind = rng.choice([check_single, check_range, check_uncertain])
-    first, value = type_term(shape)
+    first, value, first_form = type_number()
+    unit, scale = type_unit(shape)
     if kind is check_single:
-        return first, kind, (shape, value)
-    second, other = type_term(shape, is_uncertainty=kind is check_uncertain)
-    return f"{first} {'to' if kind is check_range else '+/-'} {second}", kind, (shape, value, other)
+        return f"{first} {unit}", kind, (shape, value.scaleb(scale))
+
+    second, other, second_form = type_number(is_uncertainty=kind is check_uncertain)
+    sign = rng.choice(RANGE_SIGNS if kind is check_range else PLUS_MINUS_SIGNS)
+    if shape and rng.random() < 0.7:
+        first_unit, first_scale = type_unit(shape)
+        typed = f"{first} {first_unit}{sign}{second} {unit}"
+        return typed, kind, (shape, value.scaleb(first_scale), other.scaleb(scale))
+
+    # The first number takes the second's unit, so it may be meant to take its power of ten too.
+    typed = rng.choice([f"{first}{sign}{second} {unit}", f"({first}{sign}{second}) {unit}"])
+    if value != 0 and first_form == "plain" and second_form == "digits and power":
+        return typed, None, None
+    return typed, kind, (shape, value.scaleb(scale), other.scaleb(scale))
+
+
+def run_on(quantities):
+    note = "".join(f"[[{quantity}]]\n" for quantity in quantities)
+    run = subprocess.run([os.environ["PROGRAM"]], input=note.encode(), capture_output=True)
+    lines = run.stdout.decode().splitlines()
+    assert len(lines) == len(quantities)
+    return run.returncode, lines, run.stderr.decode().splitlines()
 
 
 def typeset(quantities):
-    note = "".join(f"[[{quantity}]]\n" for quantity in quantities)
-    run = subprocess.run([os.environ["PROGRAM"]], input=note.encode(), capture_output=True)
-    assert run.returncode == 0, run.stderr.decode()[:1000]
-    lines = run.stdout.decode().splitlines()
-    assert len(lines) == len(quantities)
+    code, lines, flags = run_on(quantities)
+    assert code == 0, flags[:10]
     return lines
 
 
-cases = [random_case() for _ in range(30_000)]
+def check_flagged(quantities):
+    code, lines, flags = run_on(quantities)
+    for typed, line in zip(quantities, lines):
+        assert line == f"[[{typed}]]", f"[[{typed}]] could mean two things, but became {line}"
+    assert code == 1 and len(flags) == len(quantities)
+    for line_number, flag in enumerate(flags, 1):
+        assert flag.startswith(f"<stdin>:{line_number}:1: ") and "for both numbers" in flag, flag
+
+
+drawn = [random_case() for _ in range(32_000)]
+check_flagged([typed for typed, check, _ in drawn if not check])
+
+cases = [(typed, check, facts) for typed, check, facts in drawn if check]
 lines = typeset([typed for typed, _, _ in cases])
 for (typed, check, facts), line, again in zip(cases, lines, typeset(lines)):
     try:
