@@ -16,6 +16,7 @@ The brief doesn't give the marks or the house style. These are the choices that 
 4. Both ends of a range share one unit.
 5. A mark that can't be read stays as I typed it, and I'm told where it is.
 6. Nothing outside the marks changes.
+7. A power of ten that could be meant for one number or for both is never guessed at, however it's typed.
 
 ## Other rules
 Marks
@@ -26,7 +27,7 @@ Reading
 - A comma in a number is flagged. Digits before the point may be in groups of three, as in `12 500`.
 - A typed power of ten is from −999 to 999, so that a short mark can't call for endless zeros. A unit's power is a whole number from −9 to 9, and not 0. There's no limit on digits.
 - If only one of two numbers has a unit, it's for both. If both have one, they may differ only in their prefixes.
-- A power of ten belongs to its own number, unless it follows brackets. `1 to 5 x 10^3 Hz` is flagged, since it may be meant for both.
+- A power of ten belongs to its own number, unless it follows brackets.
 - A hyphen and one digit right after a unit are a power, as in `cm-1`, unless a unit with a positive power follows, as in `1 ns-2 ns`.
 - These are flagged, since each could mean two things: `J/kg K`, `5 m W`, `5 mJ min`, `5 -0.1 mm` and a bare `C`.
 - An uncertainty that's zero, negative or different on each side is flagged.

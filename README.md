@@ -37,6 +37,18 @@ These units take any SI prefix: s, m, g, J, eV, W, Hz, V, A, Ω, F, T, K, N, Pa,
 
 NOTES.md has the finer rules of the house style, and the questions that are still open.
 
+## Marks that could mean two things
+
+**A power of ten that's typed once.** A range or an uncertainty is flagged if its first number isn't zero and has neither a unit nor a power of ten of its own, and its second has a power of ten. That holds for `e`, `E` and `x 10^`, inside brackets, and with no unit at all. Put the power after brackets, or give the first number its own power or unit.
+
+| Flagged | If the power is for both | If it's for the second only |
+|-|-|-|
+| `[[2-3e14 W/cm2]]` | `[[(2-3)e14 W/cm2]]` or `[[2e14-3e14 W/cm2]]` | `[[2 W/cm2 to 3e14 W/cm2]]` |
+| `[[1.5 +- 0.2e-3 J]]` | `[[(1.5 +- 0.2)e-3 J]]` or `[[1.5(2)e-3 J]]` | `[[1.5 J +- 0.2e-3 J]]` |
+| `[[1 to 5 x 10^3]]` | `[[(1 to 5) x 10^3]]` | `[[1e0 to 5 x 10^3]]` |
+
+`[[0 to 5e3 Hz]]` is read, and so is `[[1 to 10^3 Hz]]`, where the power has no digits in front of it.
+
 ## What's proved, and what's tested
 
 Proved, for every input:
@@ -46,4 +58,4 @@ Proved, for every input:
 
 A range holds just one unit, so its ends can't differ in it.
 
-Only tested: finding where marks start and end, reading numbers and units, the table of prefixes, which prefix reads best, working out a percentage, writing a quantity as text, and a flag's position. Besides the examples, test/rules.py checks what the built program prints for 30,000 random quantities against exact arithmetic, and test/large.py runs notes of several megabytes.
+Only tested: finding where marks start and end, reading numbers and units, which marks could mean two things, the table of prefixes, which prefix reads best, working out a percentage, writing a quantity as text, and a flag's position. Besides the examples, test/rules.py checks what the built program prints for 30,000 random quantities against exact arithmetic, and test/large.py runs notes of several megabytes.

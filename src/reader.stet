@@ -13,8 +13,10 @@ import ./unit_reader { eat_after_spaces, read_unit }
 // One number, with the unit that's typed right after it.
 type Term { number: Number, notation: Notation, unit: Unit }
 
-// 1500, 1.5e3 or 10^3, and 1.5 x 10^3.
-type Notation = plain | exponent | times_ten
+type Notation =
+  | plain       // 1500
+  | bare_power  // 10^3
+  | scientific  // 1.5e3 or 1.5 x 10^3
 
 pub fn read(typed: Str) -> Quantity {
   text = spelling.normalize(typed)
@@ -84,8 +86,8 @@ fn read_term(edit input: Scanner) -> Term {
 }
 
 fn notation_of(typed: Str) -> Notation {
-  if typed.find_in(ascii_set("*xX")) is not none { return :times_ten }
-  if typed.find_in(ascii_set("^eE")) is not none { :exponent } else { :plain }
+  if typed.find_in(ascii_set("eE*xX")) is not none { return :scientific }
+  if typed.contains("^") { :bare_power } else { :plain }
 }
 
 fn eat_range_sign(edit input: Scanner) -> Bool {
@@ -114,8 +116,8 @@ fn in_one_unit(first: Term, second: Term) -> (Number, Number, Unit) {
   }
 
   if first.unit.is_empty() {
-    // In "1 to 5 x 10^3 Hz", the power of ten might be for both as well.
-    is_doubtful = first.notation == :plain and second.notation == :times_ten
+    // In "1 to 5e3 Hz", the power of ten might be for both as well.
+    is_doubtful = first.notation == :plain and second.notation == :scientific
     if is_doubtful and not first.number.is_zero() { fail Problem.doubtful_power_of_ten }
     return (first.number, second.number, second.unit)
   }
