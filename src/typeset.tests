@@ -201,6 +201,29 @@ test "a percentage isn't a share of a ratio, a level or a temperature" {
   expect typeset(each("50 % ± 2 ppm", "10 dBm ± 2 %", "25 °C ± 2 %")) fails :different_units
 }
 
+test "a ratio or a degree that's followed by a space and a unit is refused" {
+  typed = each(
+    "100 +- 2% mJ",
+    "80 +- 10 ppm MHz",
+    "75 ± 2 percent W",
+    "300 deg K",
+    "300 degrees Kelvin",
+    "300 ° K",
+    "1.4 W/(m deg K)",
+  )
+  expect typeset(typed) fails _
+}
+
+test "a ratio or a degree that can mean only one thing is read" {
+  expect shown("100 mJ +- 2%") == "(100 ± 2) mJ"
+  expect shown("25 deg C") == "25 °C"
+  expect shown("10 ppm K-1") == "10 ppm/K"
+  expect shown("5 deg s-1") == "5°/s"
+  expect shown("0.5 %/K") == "0.5 %/K"
+  expect shown("20 ppm*m") == "20 ppm·m"
+  expect shown("1.5 mm mrad") == "1.5 mm·mrad"
+}
+
 const fragments = [
   "0", "1", "5", "99", "250", ".", "e", "-", " ", " ", "±", " to ", "(", ")", "x10^", "^", "²", "⁻",
   "/", "*", "m", "fs", "J", "cm", "%", "°", "C", "dB",
