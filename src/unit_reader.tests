@@ -1,4 +1,5 @@
 import ./spelling
+import ./unit { Base }
 
 // Returns each factor with its power, and then a bar and any text that's left.
 fn read(typed: Str) -> Text {
@@ -61,4 +62,36 @@ test "a unit that's wrong or could mean two things is refused" {
   expect read("m2 K") == "m:2 K:1"
   expect read("m*W") == "m:1 W:1"
   expect read("m s-1") == "m:1 s:-1"
+}
+
+const ratios_and_degrees = [
+  "%", "percent", "Percent", "ppm", "PPM", "ppb", "°", "º", "˚", "deg", "degree", "Degrees",
+]
+
+// Every unit's symbol, with and without a prefix. F is left out, since "deg F" is one unit.
+fn every_symbol() -> List<Text> {
+  bare = Base.all.filter(base => base != :farad).map(base => "{base.symbol}")
+  bare + Base.all.filter(base => base.takes_prefix()).map(base => "k{base.symbol}")
+}
+
+test "only a sign or a negative power joins a unit on to a ratio or a degree" {
+  (before, after) = each(("", ""), ("mm ", " Hz"), ("m*", "/s"), ("W/(", ")"), ("W/(m ", " Hz)"))
+  space = each(" ", "\u{a0}", "\u{2009}", " \n ")
+  for first in ratios_and_degrees {
+    for second in every_symbol() + ["Kelvin", "celsius", "deg C"] {
+      for power in ["", "1", "^+2", "²", "^-1", "⁻²"] {
+        signed = read("{before}{first}*{second}{power}{after}")
+        spaced = "{before}{first}{space}{second}{power}{after}"
+        expect (spaced, read(spaced) catch _ { "refused" })
+          == (spaced, if power is "^-1" | "⁻²" { signed } else { "refused" })
+      }
+    }
+  }
+}
+
+test "after any other unit, or after a power, a space multiplies" {
+  others = every_symbol().filter(symbol => symbol is not "%" | "ppm" | "ppb" | "°")
+  for first in others + ["deg C", "° F", "deg2", "deg^1", "%²", "ppm^-1"] {
+    expect read("{first} MHz") == read("{first}*MHz")
+  }
 }
