@@ -30,6 +30,7 @@ Reading
 - A power of ten belongs to its own number, unless it follows brackets.
 - A hyphen and one digit right after a unit are a power, as in `cm-1`, unless a unit with a positive power follows, as in `1 ns-2 ns`.
 - These are flagged, since each could mean two things: `J/kg K`, `5 m W`, `5 mJ min`, `5 -0.1 mm` and a bare `C`.
+- A space still multiplies after a %, ppm, ppb or degree that has a power typed on it, as in `deg2 s`.
 - An uncertainty that's zero, negative or different on each side is flagged.
 - A tolerance in %, ppm or ppb is a share of the value. `50 % ± 2 %` and `50 ± 2 %` are percentage points, and a share of a level in decibels, °C or °F is flagged.
 

@@ -49,6 +49,17 @@ NOTES.md has the finer rules of the house style, and the questions that are stil
 
 `[[0 to 5e3 Hz]]` is read, and so is `[[1 to 10^3 Hz]]`, where the power has no digits in front of it.
 
+**A unit after a percent or a degree.** A mark is flagged wherever %, ppm, ppb or a degree of angle, in any spelling, is followed by a space and then a unit whose power is typed as positive or not at all.
+
+| Flagged | Type instead |
+|-|-|
+| `[[100 +- 2% mJ]]` | `[[100 mJ +- 2%]]` |
+| `[[300 deg K]]` | `[[300 K]]` |
+| `[[1.4 W/(m deg K)]]` | `[[1.4 W/(m K)]]` |
+| `[[20 ppm m]]` | `[[20 ppm*m]]`, if it really is a product |
+
+`[[25 deg C]]`, `[[10 ppm K-1]]` and `[[0.5 %/K]]` are read.
+
 ## What's proved, and what's tested
 
 Proved, for every input:

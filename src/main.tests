@@ -44,6 +44,20 @@ test "a doubtful power of ten stays as typed, and its flag says where it is" wit
   })
 }
 
+test "the flag for a unit after a ratio or a degree says how to retype it" with scenarios {
+  with_tool(() => {
+    note = "[[100 +- 2% mJ]]\nat [[300 deg K]]\n"
+    expect run_command("", input: note) == CommandResult {
+      exit_code: 1,
+      stdout: note,
+      stderr: "<stdin>:1:1: [[100 +- 2% mJ]]: "
+        + "type a tolerance last, as in 100 mJ +- 2%, or a product with a *\n"
+        + "<stdin>:2:4: [[300 deg K]]: "
+        + "type a temperature as 300 K or 25 degC, or a product with a *\n",
+    }
+  })
+}
+
 test "a flag quotes only the start of a long mark" with scenarios {
   with_tool(() => {
     expect run_command("", input: "[[{"é".repeat(100)}]]").stderr

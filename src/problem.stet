@@ -11,6 +11,8 @@ pub type Problem =
   | unclosed_bracket
   | product_after_slash
   | doubtful_product(Text)
+  | unit_after_ratio
+  | unit_after_degree
   | unit_in_brackets
   | different_units
   | doubtful_power_of_ten
@@ -29,6 +31,8 @@ pub fn Problem.message(self) -> Text {
     :unclosed_bracket => "expected a closing bracket"
     :product_after_slash => "several units after a slash need brackets, as in J/(kg K)"
     :doubtful_product(word) => "if \"{word}\" is a unit of its own here, join it on with a *"
+    :unit_after_ratio => "type a tolerance last, as in 100 mJ +- 2%, or a product with a *"
+    :unit_after_degree => "type a temperature as 300 K or 25 degC, or a product with a *"
     :unit_in_brackets => "the unit goes after the closing bracket"
     :different_units => "the two units differ by more than their prefixes"
     :doubtful_power_of_ten => "if the power of ten is for both numbers, put them in brackets"

@@ -202,16 +202,11 @@ test "a percentage isn't a share of a ratio, a level or a temperature" {
 }
 
 test "a ratio or a degree that's followed by a space and a unit is refused" {
-  typed = each(
-    "100 +- 2% mJ",
-    "80 +- 10 ppm MHz",
-    "75 ± 2 percent W",
-    "300 deg K",
-    "300 degrees Kelvin",
-    "300 ° K",
-    "1.4 W/(m deg K)",
-  )
-  expect typeset(typed) fails _
+  ratio = each("100 +- 2% mJ", "80 +- 10 ppm MHz", "75 ± 2 percent W")
+  expect typeset(ratio) fails :unit_after_ratio
+
+  degree = each("300 deg K", "300 degrees Kelvin", "300 ° K", "1.4 W/(m deg K)", "10 pm/deg K")
+  expect typeset(degree) fails :unit_after_degree
 }
 
 test "a ratio or a degree that can mean only one thing is read" {

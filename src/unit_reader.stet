@@ -3,7 +3,7 @@ import scan { Scanner }
 import unicode
 import ./number_reader { read_integer, read_raised }
 import ./problem { Problem }
-import ./unit { Factor, Power, Unit }
+import ./unit { Base, Factor, Power, Unit }
 import ./unit_names
 
 // Returns an empty unit if none comes next.
@@ -43,18 +43,32 @@ fn read_divisor(edit input: Scanner) -> List<Factor> {
 
 fn read_product(edit input: Scanner, is_divisor: Bool) -> List<Factor> {
   var factors = List<Factor>(), is_spaced = false, last_word = ""
+  var last_bare: Base? = none  // The last factor's base, if no power was typed on it.
   loop {
+    start = input.offset()
     word = copy next_word(input)
     factor = read_factor(edit input, is_divisor)
 
-    // A divisor's brackets already show that it's a product, as in W/(m K).
-    if is_spaced and not is_divisor and factor.power > 0 { check_spaced_product(last_word, word) }
+    if is_spaced and factor.power > 0 {
+      if last_bare is some(base) { check_space_after(base) }
+
+      // A divisor's brackets already show that the m of W/(m K) is no prefix.
+      if not is_divisor { check_spaced_product(last_word, word) }
+    }
+
     factors.push(factor)
     last_word = if factor.power == 1 { word } else { "" }
+    last_bare = if input.text_since(start).ends_with(word) { factor.base } else { none }
 
     is_spaced = not eat_after_spaces(edit input, "*")
     if is_spaced and not starts_unit(input) { return factors }
   }
+}
+
+// "100 ± 2 % mJ" is likelier to be a tolerance than a product, and "300 deg K" a temperature.
+fn check_space_after(base: Base) {
+  if base is :percent | :ppm | :ppb { fail Problem.unit_after_ratio }
+  if base == :degree { fail Problem.unit_after_degree }
 }
 
 // A space multiplies, but "5 m W" is likelier to be milliwatts, and "5 mJ min" a minimum.

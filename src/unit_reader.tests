@@ -75,7 +75,7 @@ fn every_symbol() -> List<Text> {
 }
 
 test "only a sign or a negative power joins a unit on to a ratio or a degree" {
-  (before, after) = each(("", ""), ("mm ", " Hz"), ("m*", "/s"), ("W/(", ")"), ("W/(m ", " Hz)"))
+  (before, after) = each(("", ""), ("mm ", " Hz⁻¹"), ("m*", "/s"), ("W/(", ")"), ("W/(m ", "*Hz)"))
   space = each(" ", "\u{a0}", "\u{2009}", " \n ")
   for first in ratios_and_degrees {
     for second in every_symbol() + ["Kelvin", "celsius", "deg C"] {
