@@ -1,13 +1,8 @@
 # Notes
 
 ## Open questions about the spec
-The brief doesn't give the marks or the house style. These are the choices that most need the owner's eye.
-
-- **What are the marks?** `[[` and `]]`.
-- **Are the zeros of `1500` significant?** Every digit that's typed counts, from the first that isn't zero. So `1500 fs` becomes `1.500 ps`, and `0.5 mJ` stays `0.5 mJ`, since `500 µJ` would claim two more digits.
-- **How many digits does an uncertainty keep?** At most two, rounded to the nearest, with a tie going to the even digit.
-- **What if the value has fewer decimals than its uncertainty?** It gains zeros, as in `5.00 ± 0.02`. The other way to make them end together would round the uncertainty away.
-- **Should wavelengths stay in nanometres?** A mark doesn't say that a length is a wavelength, so `1064 nm` becomes `1.064 µm`.
+- **Should a tolerance before a unit with a negative power be flagged?** `100 +- 2% cm-1` is read as `(100 ± 2) %/cm`, just as `10 ppm K-1` is `10 ppm/K`, though it may mean 2 % of a wavenumber.
+- **Should a space multiply after a %, ppm, ppb or degree that has a power typed on it?** It does, so `5 deg2 s` is read as `5°²·s`. The power shows that it's a unit of its own.
 
 ## Rules that must always hold
 1. Changing a prefix never changes my value or its significant digits, even for squared units.
@@ -30,11 +25,15 @@ Reading
 - A power of ten belongs to its own number, unless it follows brackets.
 - A hyphen and one digit right after a unit are a power, as in `cm-1`, unless a unit with a positive power follows, as in `1 ns-2 ns`.
 - These are flagged, since each could mean two things: `J/kg K`, `5 m W`, `5 mJ min`, `5 -0.1 mm` and a bare `C`.
-- A space still multiplies after a %, ppm, ppb or degree that has a power typed on it, as in `deg2 s`.
 - An uncertainty that's zero, negative or different on each side is flagged.
 - A tolerance in %, ppm or ppb is a share of the value. `50 % ± 2 %` and `50 ± 2 %` are percentage points, and a share of a level in decibels, °C or °F is flagged.
 
+Digits
+- Every digit that's typed is significant, from the first that isn't zero. So `1500 fs` becomes `1.500 ps`, and `0.5 mJ` stays `0.5 mJ`, since `500 µJ` would claim two more digits.
+- A value with fewer decimals than its uncertainty gains zeros, as in `5.00 ± 0.02`.
+
 Prefixes
+- A typed prefix isn't kept, even for a wavelength, so `1064 nm` becomes `1.064 µm`.
 - Only the first unit above the slash changes its prefix, so `/cm²` and `cm⁻¹` stay.
 - Of the prefixes that add no zeros, the one that brings the number nearest to the span from 1 to 999 wins, and the smaller one in a tie. Both ends of a range count. Of a value and its uncertainty, the larger counts.
 - Prefixes go in steps of a thousand, and each unit has its own span of them, in src/unit.stet. So there are no kiloseconds. Centimetres are used where they read better than any other, as in `10 cm`.

@@ -69,4 +69,4 @@ Proved, for every input:
 
 A range holds just one unit, so its ends can't differ in it.
 
-Only tested: finding where marks start and end, reading numbers and units, which marks could mean two things, the table of prefixes, which prefix reads best, working out a percentage, writing a quantity as text, and a flag's position. Besides the examples, test/rules.py checks what the built program prints for 30,000 random quantities against exact arithmetic, and test/large.py runs notes of several megabytes.
+Only tested: finding where marks start and end, reading numbers and units, which marks could mean two things, the table of prefixes, which prefix reads best, working out a percentage, writing a quantity as text, and a flag's position. Besides the examples, test/rules.py checks what the built program prints for 30,000 random quantities against exact arithmetic, and that it flags those with a doubtful power of ten. test/large.py runs notes of several megabytes.
