@@ -30,6 +30,7 @@ Reading
 
 Digits
 - Every digit that's typed is significant, from the first that isn't zero. So `1500 fs` becomes `1.500 ps`, and `0.5 mJ` stays `0.5 mJ`, since `500 µJ` would claim two more digits.
+- A share of a value drops the zeros that it has beyond the value's last place. So 2 % of `100` is `2`, and 2 % of `100.0` is `2.0`.
 - A value with fewer decimals than its uncertainty gains zeros, as in `5.00 ± 0.02`.
 
 Prefixes

@@ -28,6 +28,9 @@ LOWERED = str.maketrans("⁰¹²³⁴⁵⁶⁷⁸⁹⁻−\u00a0", "0123456789--
 RAISED = str.maketrans("0123456789-", "⁰¹²³⁴⁵⁶⁷⁸⁹⁻")
 RANGE_SIGNS = [" to ", "-", " – ", " .. "]
 PLUS_MINUS_SIGNS = [" +/- ", "+-", " ± ", r" \pm "]
+RATIOS = {"%": -2, " %": -2, " percent": -2, "ppm": -6, " ppm": -6, " ppb": -9}
+DOUBTFUL = "if the power of ten is for both numbers, put them in brackets"
+NO_UNCERTAINTY = "an uncertainty has to be above zero"
 NUMBER = r"(-?\d+(?:\.\d+)?)"
 POWER = r"(?: × 10(-?\d+))?"
 
@@ -39,7 +42,7 @@ def type_number(is_uncertainty=False):
     if rng.random() < 0.05:
         return f"{sign}10{type_raised(power)}", Decimal(f"{sign}1e{power}"), "bare power"
 
-    digits = "".join(rng.choices("00599123478", k=rng.choice([1, 1, 2, 3, 4, 6, 30])))
+    digits = type_digits()
     if is_uncertainty and int(digits) == 0:
         digits += "1"
     point = rng.randint(0, len(digits))
@@ -47,9 +50,22 @@ def type_number(is_uncertainty=False):
     if rng.random() < 0.7:
         return number, Decimal(number), "plain"
 
+    return number + type_power(power), Decimal(number).scaleb(power), "digits and power"
+
+
+def type_digits():
+    return "".join(rng.choices("005991234678", k=rng.choice([1, 1, 2, 3, 4, 6, 30])))
+
+
+def type_power(power):
     times = rng.choice([" x ", "X", "*", " × ", "·"])
-    suffix = rng.choice([f"e{power}", f"E{power:+}", f"{times}10{type_raised(power)}"])
-    return number + suffix, Decimal(number).scaleb(power), "digits and power"
+    return rng.choice([f"e{power}", f"E{power:+}", f"{times}10{type_raised(power)}"])
+
+
+def type_shared_power():
+    """Returns what follows a closing bracket, which may be nothing, and its power of ten."""
+    power = rng.randint(-12, 12)
+    return rng.choice([("", 0), (type_power(power), power)])
 
 
 def type_raised(power):
@@ -121,27 +137,66 @@ def check_uncertain(line, shape, value, uncertainty):
     assert_same(printed_value, value.quantize(expected, ROUND_HALF_EVEN))
 
 
-def random_case():
-    """Returns a quantity as typed, its check and the facts for it. A doubtful one has no check."""
-    shape = rng.choice(SHAPES)
-    kind = rng.choice([check_single, check_range, check_uncertain])
-    first, value, first_form = type_number()
+# Each of these returns a quantity as typed, its check and the facts for it. One that has to be
+# flagged has no check, and its facts are the flag's message.
+def draw_single(shape):
+    number, value, _ = type_number()
     unit, scale = type_unit(shape)
-    if kind is check_single:
-        return f"{first} {unit}", kind, (shape, value.scaleb(scale))
+    return f"{number} {unit}", check_single, (shape, value.scaleb(scale))
 
-    second, other, second_form = type_number(is_uncertainty=kind is check_uncertain)
-    sign = rng.choice(RANGE_SIGNS if kind is check_range else PLUS_MINUS_SIGNS)
-    if shape and rng.random() < 0.7:
+
+def draw_pair(shape):
+    check = rng.choice([check_range, check_uncertain])
+    first, value, first_form = type_number()
+    second, other, second_form = type_number(is_uncertainty=check is check_uncertain)
+    sign = rng.choice(RANGE_SIGNS if check is check_range else PLUS_MINUS_SIGNS)
+    unit, scale = type_unit(shape)
+    if shape and rng.random() < 0.6:
         first_unit, first_scale = type_unit(shape)
         typed = f"{first} {first_unit}{sign}{second} {unit}"
-        return typed, kind, (shape, value.scaleb(first_scale), other.scaleb(scale))
+        return typed, check, (shape, value.scaleb(first_scale), other.scaleb(scale))
 
     # The first number takes the second's unit, so it may be meant to take its power of ten too.
-    typed = rng.choice([f"{first}{sign}{second} {unit}", f"({first}{sign}{second}) {unit}"])
+    typed = f"{first}{sign}{second} {unit}"
+    if rng.random() < 0.6:
+        shared, power = type_shared_power()
+        typed = f"({first}{sign}{second}){shared} {unit}"
+        scale += power
     if value != 0 and first_form == "plain" and second_form == "digits and power":
-        return typed, None, None
-    return typed, kind, (shape, value.scaleb(scale), other.scaleb(scale))
+        return typed, None, DOUBTFUL
+    return typed, check, (shape, value.scaleb(scale), other.scaleb(scale))
+
+
+def draw_last_digits(shape):
+    """As in 1.234(56)e-3 J."""
+    number, value, _ = type_number()
+    digits = type_digits()
+    shared, power = type_shared_power()
+    unit, scale = type_unit(shape)
+    typed = f"{number}({digits}){shared} {unit}"
+    if int(digits) == 0:
+        return typed, None, NO_UNCERTAINTY
+
+    value = value.scaleb(power + scale)
+    return typed, check_uncertain, (shape, value, Decimal(digits).scaleb(place(value)))
+
+
+def draw_tolerance(shape):
+    """As in 75 mJ ± 2 %. It needs a unit, since 75 ± 2 % is in percentage points."""
+    shape = shape or [("J", 1)]
+    number, value, _ = type_number()
+    unit, scale = type_unit(shape)
+    tolerance, share, _ = type_number(is_uncertainty=True)
+    ratio = rng.choice(list(RATIOS))
+    typed = f"{number} {unit}{rng.choice(PLUS_MINUS_SIGNS)}{tolerance}{ratio}"
+    if value == 0:
+        return typed, None, NO_UNCERTAINTY
+
+    # The product drops the zeros that it has beyond the value's last place.
+    value = value.scaleb(scale)
+    exact = abs(value) * share.scaleb(RATIOS[ratio])
+    last_place = max(place(exact), min(place(exact.normalize()), place(value)))
+    return typed, check_uncertain, (shape, value, exact.quantize(Decimal(1).scaleb(last_place)))
 
 
 def run_on(quantities):
@@ -158,17 +213,18 @@ def typeset(quantities):
     return lines
 
 
-def check_flagged(quantities):
-    code, lines, flags = run_on(quantities)
-    for typed, line in zip(quantities, lines):
-        assert line == f"[[{typed}]]", f"[[{typed}]] could mean two things, but became {line}"
-    assert code == 1 and len(flags) == len(quantities)
-    for line_number, flag in enumerate(flags, 1):
-        assert flag.startswith(f"<stdin>:{line_number}:1: ") and "for both numbers" in flag, flag
+def check_flagged(cases):
+    code, lines, flags = run_on([typed for typed, _ in cases])
+    for (typed, message), line in zip(cases, lines):
+        assert line == f"[[{typed}]]", f"[[{typed}]] became {line}, though {message}"
+    assert code == 1 and len(flags) == len(cases)
+    for line_number, (flag, (_, message)) in enumerate(zip(flags, cases), 1):
+        assert flag.startswith(f"<stdin>:{line_number}:1: ") and flag.endswith(message), flag
 
 
-drawn = [random_case() for _ in range(32_000)]
-check_flagged([typed for typed, check, _ in drawn if not check])
+DRAWS = {draw_single: 11_000, draw_pair: 25_000, draw_last_digits: 6_000, draw_tolerance: 8_000}
+drawn = [draw(rng.choice(SHAPES)) for draw, count in DRAWS.items() for _ in range(count)]
+check_flagged([(typed, message) for typed, check, message in drawn if not check])
 
 cases = [(typed, check, facts) for typed, check, facts in drawn if check]
 lines = typeset([typed for typed, _, _ in cases])
