@@ -35,7 +35,7 @@ Digits
 
 Prefixes
 - A typed prefix isn't kept, even for a wavelength, so `1064 nm` becomes `1.064 µm`.
-- Only the first unit above the slash changes its prefix, so `/cm²` and `cm⁻¹` stay.
+- Only the first unit above the slash changes its prefix, so `/cm²` and `cm⁻¹` stay. If two numbers each have a unit, the other prefixes are the first's.
 - Of the prefixes that add no zeros, the one that brings the number nearest to the span from 1 to 999 wins, and the smaller one in a tie. Both ends of a range count. Of a value and its uncertainty, the larger counts.
 - Prefixes go in steps of a thousand, and each unit has its own span of them, in src/unit.stet. So there are no kiloseconds. Centimetres are used where they read better than any other, as in `10 cm`.
 - If every prefix would add zeros or leave the number below 0.0001, it's written with a power of ten and no prefix, or in kilograms.

@@ -7,6 +7,7 @@ import os
 import random
 import re
 import subprocess
+from collections import namedtuple
 from decimal import ROUND_HALF_EVEN, Context, Decimal, getcontext
 from fractions import Fraction
 
@@ -19,11 +20,23 @@ PREFIXES = {
     "E": 18, "Z": 21, "Y": 24, "R": 27, "Q": 30,
 }
 COMMON_PREFIXES = ["f", "p", "n", "µ", "m", "c", "", "k", "M"]
+
+# The smallest and the largest prefix that the house style puts on each unit.
+SPANS = {
+    "s": ("a", ""), "m": ("p", "k"), "g": ("p", "k"), "J": ("a", "G"), "eV": ("µ", "T"),
+    "W": ("f", "P"), "Hz": ("m", "P"), "V": ("p", "T"), "A": ("f", "M"), "Ω": ("µ", "G"),
+    "F": ("f", ""), "T": ("p", ""), "K": ("n", ""), "N": ("p", "M"), "Pa": ("n", "G"),
+    "bar": ("m", ""), "Torr": ("m", ""), "L": ("p", ""), "mol": ("p", ""), "rad": ("n", ""),
+    "sr": ("µ", ""),
+}
+UNPREFIXED = ["°C", "°F", "min", "h", "in", "Å", "dB", "dBm", "dBc", "%", "ppm", "ppb"]
+NO_SHARES = ["°C", "°F", "dB", "dBm", "dBc", "%", "ppm", "ppb"]
 SHAPES = [
     [("s", 1)], [("s", 2)], [("m", 1)], [("m", 2)], [("m", 3)], [("m", -1)], [("g", 1)],
     [("Hz", 1)], [("J", 1), ("m", -2)], [("m", 2), ("W", -1)], [("m", 1), ("rad", 1)],
-    [("s", 1), ("m", -1), ("K", -1)], [],
+    [("s", 1), ("m", -1), ("K", -1)], [("dB", 1), ("m", -1)], [],
 ]
+SOLE_UNITS = [[(base, 1)] for base in [*SPANS, *UNPREFIXED]]
 LOWERED = str.maketrans("⁰¹²³⁴⁵⁶⁷⁸⁹⁻−\u00a0", "0123456789-- ")
 RAISED = str.maketrans("0123456789-", "⁰¹²³⁴⁵⁶⁷⁸⁹⁻")
 RANGE_SIGNS = [" to ", "-", " – ", " .. "]
@@ -33,6 +46,9 @@ DOUBTFUL = "if the power of ten is for both numbers, put them in brackets"
 NO_UNCERTAINTY = "an uncertainty has to be above zero"
 NUMBER = r"(-?\d+(?:\.\d+)?)"
 POWER = r"(?: × 10(-?\d+))?"
+
+# A factor is a prefix, a base and a power. The scale is the power of ten that the prefixes come to.
+Unit = namedtuple("Unit", "text factors scale")
 
 
 def type_number(is_uncertainty=False):
@@ -72,31 +88,33 @@ def type_raised(power):
     return rng.choice([f"^{power}", f"^({power})", f"**{power}", str(power).translate(RAISED)])
 
 
+def unit_of(text, factors):
+    return Unit(text, factors, sum(PREFIXES[prefix] * power for prefix, _, power in factors))
+
+
 def type_unit(shape):
-    """Returns a unit as typed, and the power of ten that its prefixes come to."""
-    factors, scale = [], 0
+    factors = []
     for base, power in shape:
         prefix = rng.choice(COMMON_PREFIXES if rng.random() < 0.9 else list(PREFIXES))
-        factors.append(f"{prefix}{base}^{power}")
-        scale += PREFIXES[prefix] * power
-    return "*".join(factors), scale
+        factors.append((prefix if base in SPANS else "", base, power))
+    return unit_of("*".join(f"{prefix}{base}^{power}" for prefix, base, power in factors), factors)
 
 
-def printed_scale(unit, shape):
-    above, _, below = (unit or "").partition("/")
-    factors = [(f, 1) for f in above.split("·") if f]
-    factors += [(f, -1) for f in below.strip("()").split("·") if f]
-    assert len(factors) == len(shape)
-    scale = 0
-    for (factor, sign), (base, power) in zip(factors, shape):
-        prefix, printed_power = re.fullmatch(rf"(\w*?){base}(-?\d)?", factor).groups()
+def printed_unit(text, typed_unit):
+    above, _, below = (text or "").strip().partition("/")
+    words = [(word, 1) for word in above.split("·") if word]
+    words += [(word, -1) for word in below.strip("()").split("·") if word]
+    assert len(words) == len(typed_unit.factors)
+    factors = []
+    for (word, sign), (_, base, power) in zip(words, typed_unit.factors):
+        prefix, printed_power = re.fullmatch(rf"(\w*?){base}(-?\d)?", word).groups()
         assert sign * int(printed_power or 1) == power
-        scale += PREFIXES[prefix] * power
-    return scale
+        factors.append((prefix, base, power))
+    return unit_of(text, factors)
 
 
-def printed_number(digits, power, unit, shape):
-    return Decimal(digits).scaleb(int(power or 0) + printed_scale(unit, shape))
+def printed_number(digits, power, unit):
+    return Decimal(digits).scaleb(int(power or 0) + unit.scale)
 
 
 def place(number):
@@ -108,13 +126,55 @@ def assert_same(printed, typed):
     assert printed.as_tuple().digits == typed.as_tuple().digits
 
 
-def check_single(line, shape, value):
-    printed = printed_number(*re.fullmatch(rf"{NUMBER}{POWER}(?: (\S+))?", line).groups(), shape)
+def house_prefixes(base):
+    """Returns them in the order in which they win a tie."""
+    smallest, largest = (PREFIXES[prefix] for prefix in SPANS[base])
+    prefixes = [p for p in PREFIXES if PREFIXES[p] in range(smallest, largest + 1, 3)]
+    return prefixes + ["c"] if base == "m" else prefixes
+
+
+def can_be_plain(numbers, unit):
+    """Whether in this unit they need no added zeros, and none is below 0.0001."""
+    return all(place(n) <= unit.scale and n.adjusted() - unit.scale >= -4 for n in numbers)
+
+
+def places_missed(numbers, unit):
+    """How far they are from the span from 1 to 999, in this unit."""
+    firsts = [number.adjusted() - unit.scale for number in numbers]
+    return sum(min(abs(first - wanted) for wanted in [0, 1, 2]) for first in firsts)
+
+
+def best_unit(typed_unit, numbers):
+    if not typed_unit.factors:
+        return typed_unit
+    (_, base, power), *rest = typed_unit.factors
+    if power < 0 or base not in SPANS:
+        return typed_unit
+
+    units = [unit_of(None, [(prefix, base, power), *rest]) for prefix in house_prefixes(base)]
+    return min(
+        (unit for unit in units if can_be_plain(numbers, unit)),
+        key=lambda unit: places_missed(numbers, unit),
+        default=unit_of(None, [("k" if base == "g" else "", base, power), *rest]),
+    )
+
+
+def check_prefix(unit, power, typed_unit, deciding_numbers):
+    best = best_unit(typed_unit, deciding_numbers)
+    assert unit.factors == best.factors, f"expected {best.factors}"
+    assert (power is None) == can_be_plain(deciding_numbers, best)
+
+
+def check_single(line, typed_unit, value):
+    digits, power, unit = re.fullmatch(rf"{NUMBER}{POWER}(?: (\S+))?", line).groups()
+    unit = printed_unit(unit, typed_unit)
+    printed = printed_number(digits, power, unit)
     assert_same(printed, value)
     assert place(printed) == place(value)
+    check_prefix(unit, power, typed_unit, [value])
 
 
-def check_range(line, shape, start, end):
+def check_range(line, typed_unit, start, end):
     if " to " in line:
         # The \3 is the first end's unit again.
         pattern = rf"{NUMBER}{POWER}( \S+|) to {NUMBER}{POWER}\3"
@@ -122,27 +182,39 @@ def check_range(line, shape, start, end):
     else:
         low, high, unit = re.fullmatch(rf"{NUMBER}–{NUMBER}( \S+|)", line).groups()
         low_power = high_power = None
-    assert_same(printed_number(low, low_power, unit.strip(), shape), start)
-    assert_same(printed_number(high, high_power, unit.strip(), shape), end)
+    unit = printed_unit(unit, typed_unit)
+    assert_same(printed_number(low, low_power, unit), start)
+    assert_same(printed_number(high, high_power, unit), end)
+
+    power = low_power or high_power
+    assert (" to " in line) == (start < 0 or end < 0 or power is not None)
+    for this, other in [(low, high), (high, low)]:
+        assert Decimal(this) != 0 or place(Decimal(this)) >= place(Decimal(other))
+
+    # A zero has no say in the prefix, so with two of them no prefix is wrong.
+    if start != 0 or end != 0:
+        check_prefix(unit, power, typed_unit, [number for number in [start, end] if number != 0])
 
 
-def check_uncertain(line, shape, value, uncertainty):
+def check_uncertain(line, typed_unit, value, uncertainty):
     pattern = rf"\(?{NUMBER} ± {NUMBER}\)?{POWER}(?: (\S+))?"
     *numbers, power, unit = re.fullmatch(pattern, line).groups()
-    printed_value, printed_uncertainty = (printed_number(n, power, unit, shape) for n in numbers)
+    unit = printed_unit(unit, typed_unit)
+    printed_value, printed_uncertainty = (printed_number(n, power, unit) for n in numbers)
     assert place(printed_value) == place(printed_uncertainty)
 
     expected = Context(prec=2, rounding=ROUND_HALF_EVEN).plus(uncertainty)
     assert_same(printed_uncertainty, expected)
     assert_same(printed_value, value.quantize(expected, ROUND_HALF_EVEN))
+    check_prefix(unit, power, typed_unit, [max(abs(printed_value), printed_uncertainty)])
 
 
 # Each of these returns a quantity as typed, its check and the facts for it. One that has to be
 # flagged has no check, and its facts are the flag's message.
 def draw_single(shape):
     number, value, _ = type_number()
-    unit, scale = type_unit(shape)
-    return f"{number} {unit}", check_single, (shape, value.scaleb(scale))
+    unit = type_unit(shape)
+    return f"{number} {unit.text}", check_single, (unit, value.scaleb(unit.scale))
 
 
 def draw_pair(shape):
@@ -150,21 +222,21 @@ def draw_pair(shape):
     first, value, first_form = type_number()
     second, other, second_form = type_number(is_uncertainty=check is check_uncertain)
     sign = rng.choice(RANGE_SIGNS if check is check_range else PLUS_MINUS_SIGNS)
-    unit, scale = type_unit(shape)
+    unit = type_unit(shape)
     if shape and rng.random() < 0.6:
-        first_unit, first_scale = type_unit(shape)
-        typed = f"{first} {first_unit}{sign}{second} {unit}"
-        return typed, check, (shape, value.scaleb(first_scale), other.scaleb(scale))
+        first_unit = type_unit(shape)
+        typed = f"{first} {first_unit.text}{sign}{second} {unit.text}"
+        return typed, check, (first_unit, value.scaleb(first_unit.scale), other.scaleb(unit.scale))
 
     # The first number takes the second's unit, so it may be meant to take its power of ten too.
-    typed = f"{first}{sign}{second} {unit}"
+    typed, scale = f"{first}{sign}{second} {unit.text}", unit.scale
     if rng.random() < 0.6:
         shared, power = type_shared_power()
-        typed = f"({first}{sign}{second}){shared} {unit}"
+        typed = f"({first}{sign}{second}){shared} {unit.text}"
         scale += power
     if value != 0 and first_form == "plain" and second_form == "digits and power":
         return typed, None, DOUBTFUL
-    return typed, check, (shape, value.scaleb(scale), other.scaleb(scale))
+    return typed, check, (unit, value.scaleb(scale), other.scaleb(scale))
 
 
 def draw_last_digits(shape):
@@ -172,31 +244,32 @@ def draw_last_digits(shape):
     number, value, _ = type_number()
     digits = type_digits()
     shared, power = type_shared_power()
-    unit, scale = type_unit(shape)
-    typed = f"{number}({digits}){shared} {unit}"
+    unit = type_unit(shape)
+    typed = f"{number}({digits}){shared} {unit.text}"
     if int(digits) == 0:
         return typed, None, NO_UNCERTAINTY
 
-    value = value.scaleb(power + scale)
-    return typed, check_uncertain, (shape, value, Decimal(digits).scaleb(place(value)))
+    value = value.scaleb(power + unit.scale)
+    return typed, check_uncertain, (unit, value, Decimal(digits).scaleb(place(value)))
 
 
 def draw_tolerance(shape):
-    """As in 75 mJ ± 2 %. It needs a unit, since 75 ± 2 % is in percentage points."""
-    shape = shape or [("J", 1)]
+    """As in 75 mJ ± 2 %. A percentage isn't a share of a pure number, a ratio or a level."""
+    if not shape or shape in [[(base, 1)] for base in NO_SHARES]:
+        shape = [("J", 1)]
     number, value, _ = type_number()
-    unit, scale = type_unit(shape)
+    unit = type_unit(shape)
     tolerance, share, _ = type_number(is_uncertainty=True)
     ratio = rng.choice(list(RATIOS))
-    typed = f"{number} {unit}{rng.choice(PLUS_MINUS_SIGNS)}{tolerance}{ratio}"
+    typed = f"{number} {unit.text}{rng.choice(PLUS_MINUS_SIGNS)}{tolerance}{ratio}"
     if value == 0:
         return typed, None, NO_UNCERTAINTY
 
     # The product drops the zeros that it has beyond the value's last place.
-    value = value.scaleb(scale)
+    value = value.scaleb(unit.scale)
     exact = abs(value) * share.scaleb(RATIOS[ratio])
     last_place = max(place(exact), min(place(exact.normalize()), place(value)))
-    return typed, check_uncertain, (shape, value, exact.quantize(Decimal(1).scaleb(last_place)))
+    return typed, check_uncertain, (unit, value, exact.quantize(Decimal(1).scaleb(last_place)))
 
 
 def run_on(quantities):
@@ -224,6 +297,7 @@ def check_flagged(cases):
 
 DRAWS = {draw_single: 11_000, draw_pair: 25_000, draw_last_digits: 6_000, draw_tolerance: 8_000}
 drawn = [draw(rng.choice(SHAPES)) for draw, count in DRAWS.items() for _ in range(count)]
+drawn += [draw(shape) for draw in DRAWS for shape in SOLE_UNITS for _ in range(150)]
 check_flagged([(typed, message) for typed, check, message in drawn if not check])
 
 cases = [(typed, check, facts) for typed, check, facts in drawn if check]
