@@ -29,3 +29,23 @@ pub proof fn nines_are_one_short(digits: [Digit]) {
   require every digit in digits { digit == 9 }
   claim whole(digits) == ten_to(digits.size) - 1
 }
+
+pub proof fn powers_multiply(a: Int, b: Int) {
+  require a >= 0 and b >= 0
+  claim ten_to(a + b) == ten_to(a) * ten_to(b)
+}
+
+pub proof fn whole_from_the_front(digits: [Digit]) {
+  require digits.size > 0
+  claim whole(digits) == digits[0] * ten_to(digits.size - 1) + whole(digits[1..])
+
+  whole_splits(digits, 1)
+}
+
+pub proof fn whole_with_digit(digits: [Digit], at: Int, digit: Digit) {
+  require 0 <= at < digits.size
+  claim whole(digits.with_item_at(at, digit))
+    == whole(digits) + (digit - digits[at]) * ten_to(digits.size - at - 1)
+
+  if at < digits.size - 1 { whole_with_digit(digits[..digits.size - 1], at, digit) }
+}

@@ -1,4 +1,7 @@
 // Turns a tolerance such as "100 mJ ± 2 %" into an uncertainty in the value's own unit.
+import ./digit_values {
+  only_zeros_are_zero, powers_multiply, ten_to, whole, whole_from_the_front, whole_with_digit,
+}
 import ./number { Digit, Number }
 import ./unit { Base, Unit }
 
@@ -17,8 +20,14 @@ pub fn share_exponent(value_unit: Unit, tolerance_unit: Unit) -> Int? {
 // The exact product, without the zeros that it has beyond the value's last place. So 2 % of 100 is
 // 2, and 2 % of 100.0 is 2.0.
 pub fn share_of(value: Number, share: Number) -> Number {
+  claim is_share(result, value, share)
+
   var digits = product(value.digits, share.digits), place = value.place + share.place
   while place < value.place and digits.last() == 0 {
+    invariant value.place + share.place <= place <= max(value.place + share.place, value.place)
+    invariant whole(digits) * ten_to(place - value.place - share.place)
+      == whole(value.digits) * whole(share.digits)
+
     _ = digits.pop()
     place += 1
   }
@@ -26,17 +35,47 @@ pub fn share_of(value: Number, share: Number) -> Number {
   Number(share.is_negative, digits, place)
 }
 
+// It's the value's size times the share, exactly. It ends where that product does, less any zeros
+// beyond the value's last place.
+pub spec fn is_share(part: Number, value: Number, share: Number) -> Bool {
+  dropped = part.place - (value.place + share.place)
+  0 <= dropped <= max(-share.place, 0)
+    and whole(part.digits) * ten_to(dropped) == whole(value.digits) * whole(share.digits)
+    and (part.place >= value.place or part.digits.last() != 0)
+    and part.is_negative == (share.is_negative and part.digits.size > 0)
+}
+
 // Long multiplication.
 fn product(left: [Digit], right: [Digit]) -> List<Digit> {
+  claim whole(result) == whole(left) * whole(right)
+
   var digits = List.filled(left.size + right.size, Digit(0))
+  proof only_zeros_are_zero(digits)
   for row, multiplier in reverse right {
+    invariant digits.size == left.size + right.size
+    invariant every at in 0..row { digits[at] == 0 }
+    invariant whole(digits) == whole(left) * whole(right[row..])
+
+    spec before = digits
+    spec weight = ten_to(right.size - row - 1)
     var carry = 0
     for column, digit in reverse left {
+      invariant digits.size == before.size and 0 <= carry <= 9
+      invariant every at in 0..row + 1 { digits[at] == 0 }
+      invariant whole(digits) + carry * ten_to(left.size - column) * weight
+        == whole(before) + multiplier * whole(left[column..]) * weight
+
       sum = Int(digits[row + column + 1]) + Int(multiplier) * Int(digit) + carry
+      proof whole_with_digit(digits, row + column + 1, Digit(sum % 10))
+      proof powers_multiply(left.size - column - 1, right.size - row - 1)
+      proof whole_from_the_front(left[column..])
       digits[row + column + 1] = Digit(sum % 10)
       carry = sum / 10
     }
 
+    proof whole_with_digit(digits, row, Digit(carry))
+    proof powers_multiply(left.size, right.size - row - 1)
+    proof whole_from_the_front(right[row..])
     digits[row] = Digit(carry)
   }
 
