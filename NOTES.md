@@ -17,6 +17,7 @@
 Marks
 - A mark may wrap across lines, and its quantity is then printed on one. It has to close before the next one opens.
 - `\[[` opens no mark, and is printed as it is, with its backslash.
+- Of three or more opening brackets, the last two open the mark, as in `[[[5 nm]]]`. The first `]]` closes it.
 
 Reading
 - A comma in a number is flagged. Digits before the point may be in groups of three, as in `12 500`.

@@ -16,3 +16,14 @@ test "a mark that's never closed doesn't swallow the next" {
   expect contents("[[") is none
   expect contents("[[2 J]]") == "2 J"
 }
+
+test "of more than two brackets, the last pair opens a mark and the first pair closes it" {
+  expect marks_in("[[[[1]]]]") == "[[1]]"
+  expect marks_in("[[[") == "[["
+  expect marks_in("[[]]]") == "[[]]"
+  expect marks_in(`\[[[1]]`) == "[[1]]"
+}
+
+test "a pair after a backslash opens nothing, even inside a mark that it spoils" {
+  expect marks_in(`[[1 \[[2]]`) == "[["
+}
