@@ -35,6 +35,15 @@ fn rewrite(piece: marks.Piece) -> Outcome {
     (result.problem is not none) == (typeset_mark(piece.typed) fails _)
   }
 
+  claim if piece.is_mark and marks.contents(piece.typed) is some(typed) {
+    (if typeset(typed) returns text { result.text == text and result.problem is none })
+      and (if typeset(typed) fails problem { result.problem == problem })
+  }
+
+  claim if piece.is_mark and marks.contents(piece.typed) is none {
+    result.problem == Problem.unclosed_mark
+  }
+
   claim if result.problem is not none { result.text == piece.typed }
 
   if not piece.is_mark { return Outcome { text: piece.typed } }
