@@ -14,15 +14,31 @@ type Outcome { text: Text, problem: Problem? = none }
 pub fn typeset_note(note: Str) -> Typeset {
   claim result.text.bytes == marks.split(note).flat_map(piece => rewrite(piece).text.bytes)
   claim result.flags.size == marks.split(note).count(piece => rewrite(piece).problem is not none)
+  spec pieces = marks.split(note)
+  claim every at, piece in pieces {
+    if rewrite(piece).problem is some(problem) {
+      any flag in result.flags { is_flag_for(flag, typed_text(pieces[..at]), piece, problem) }
+    }
+  }
 
   var text = "", flags = List<Flag>(), position = Position {}
-  for piece in marks.split(note) {
+  for done, piece in marks.split(note) {
+    invariant is_at_end_of(position, typed_text(pieces[..done]))
+    invariant every at, earlier in pieces[..done] {
+      if rewrite(earlier).problem is some(problem) {
+        any flag in flags {
+          is_flag_for(flag, typed_text(pieces[..at]), earlier, problem)
+        }
+      }
+    }
+
     outcome = rewrite(piece)
     text.add(outcome.text)
     if outcome.problem is some(problem) {
       flags.push(Flag { position, mark: piece.typed, problem })
     }
 
+    proof columns_carry_on(typed_text(pieces[..done]), piece.typed.bytes)
     position.advance(piece.typed)
   }
 
@@ -56,7 +72,20 @@ fn typeset_mark(mark: Str) -> Text {
 }
 
 fn Position.advance(edit self, passed: Str) {
+  claim @line == old @line + passed.bytes.count_of('\n')
+  claim @column == column_after(old @column, passed.bytes)
+
   for char in passed.chars {
+    invariant _rest.size <= passed.size and _rest.bytes == passed.bytes[passed.size - _rest.size..]
+    invariant @line == old @line + passed.bytes[..passed.size - _rest.size].count_of('\n')
+    invariant @column == column_after(old @column, passed.bytes[..passed.size - _rest.size])
+
+    spec end = passed.size - _rest.size
+    spec start = end - char.utf8_size()
+    prove 0 <= start
+    prove (passed[start] == '\n') == (char == '\n') and not 128 <= passed[start] < 192
+    prove every at in start + 1..end { 128 <= passed[at] < 192 }
+    proof passing_a_char(old @column, passed.bytes, start, end)
     if char == '\n' {
       @line += 1
       @column = 1
@@ -64,4 +93,35 @@ fn Position.advance(edit self, passed: Str) {
       @column += 1
     }
   }
+}
+
+spec fn typed_text(pieces: [marks.Piece]) -> [u8] { pieces.flat_map(piece => piece.typed.bytes) }
+
+spec fn is_flag_for(flag: Flag, before: [u8], mark: marks.Piece, problem: Problem) -> Bool {
+  is_at_end_of(flag.position, before) and flag.mark == mark.typed and flag.problem == problem
+}
+
+spec fn is_at_end_of(position: Position, text: [u8]) -> Bool {
+  position.line == 1 + text.count_of('\n') and position.column == column_after(1, text)
+}
+
+// In UTF-8, the bytes from 128 to 191 continue a character.
+spec fn column_after(column: Int, text: [u8]) -> Int {
+  last = text.last() else return column
+  if last == '\n' { return 1 }
+  column_after(column, text[..text.size - 1]) + if 128 <= last < 192 { 0 } else { 1 }
+}
+
+proof fn columns_carry_on(before: [u8], passed: [u8]) {
+  claim column_after(1, before + passed) == column_after(column_after(1, before), passed)
+}
+
+proof fn passing_a_char(column: Int, text: [u8], start: Int, end: Int) {
+  require 0 <= start < end <= text.size and not 128 <= text[start] < 192
+  require every at in start + 1..end { 128 <= text[at] < 192 }
+  claim text[..end].count_of('\n') == text[..start].count_of('\n') + Int(text[start] == '\n')
+  claim column_after(column, text[..end])
+    == if text[start] == '\n' { 1 } else { column_after(column, text[..start]) + 1 }
+
+  if start + 1 < end { passing_a_char(column, text, start, end - 1) }
 }
