@@ -17,6 +17,24 @@ Options is cli.Cli { file as "FILE" }
 const quoted_chars = 60
 
 fn main() -> u8 {
+  // What's typeset is what was read, and any note in UTF-8 is.
+  claim cli.report called or io.reader_or_stdin failed _ or io.Reader.read_all called
+  claim before typeset_note(note) {
+    any io.Reader.read_all returned bytes { note.bytes == bytes }
+  }
+
+  claim after io.Reader.read_all returned bytes { not is_utf8(bytes) or typeset_note called }
+
+  // Unless the output fails, it's just the typeset note, and each flag gets a line.
+  claim (result == 3) == (io.with_stdout failed _)
+  claim every typeset_note returned typeset {
+    result == 3 or (io.printed() == typeset.text.bytes and result == Int(typeset.flags.size > 0))
+  }
+
+  claim every typeset_note returned typeset {
+    result == 3 or Log.line.calls.size == typeset.flags.size
+  }
+
   options = cli.read<Options>("measures") catch e { return cli.report(e) }
   file = options.file?.file()
   name = file?.text() else "<stdin>"
@@ -30,7 +48,11 @@ fn main() -> u8 {
     return io.report(3, "measures: the output is incomplete: {e}")
   }
 
-  for flag in typeset.flags { Log.line(system.unquoted_line(flag_text(name, flag))) }
+  for done, flag in typeset.flags {
+    invariant Log.line.calls.size == done
+
+    Log.line(system.unquoted_line(flag_text(name, flag)))
+  }
 
   if typeset.flags.is_empty() { 0 } else { 1 }
 }
