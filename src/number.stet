@@ -1,5 +1,6 @@
 // Decimal numbers, kept as their digits, so that nothing is ever rounded in binary.
 import ./digit_values { only_zeros_are_zero, whole, whole_splits }
+import ./numerals { decimals_in, has_digits_of }
 
 pub type Digit = u8 where it <= 9
 
@@ -8,6 +9,7 @@ pub type Digits = List<Digit> where it.is_empty() or it[0] != 0
 
 // `place` is the power of ten of the last digit, so 1.50 has the digits 150 and the place -2.
 pub data Number { is_negative: Bool, digits: Digits, place: Int }
+  where not (is_negative and digits.is_empty())
 
 // Drops leading zeros, and the sign of a zero.
 pub fn Number.new(is_negative: Bool, digits: [Digit], place: Int) -> Number {
@@ -34,6 +36,7 @@ pub fn Number.can_be_plain(self) -> Bool { @place <= 0 or @is_zero() }
 // Writes the digits with a decimal point, as in 0.050.
 pub fn Number.plain_text(self) -> Text {
   require @can_be_plain()
+  claim has_digits_of(result.bytes, self) and decimals_in(result.bytes) == max(-@place, 0)
 
   decimals = max(-@place, 0)
   var text = "0".repeat(max(decimals + 1 - @digits.size, 0))

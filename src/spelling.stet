@@ -1,5 +1,6 @@
 // Keyboards, word processors and PDFs each have their own minus, space and µ. This module picks one
 // of each, so that the readers only need to know that one.
+import ./numerals { raised }
 
 const superscript_digits: List<Char> = "⁰¹²³⁴⁵⁶⁷⁸⁹".char_list()
 
@@ -21,6 +22,8 @@ pub fn normalize(typed: Str) -> Text {
 }
 
 pub fn superscript(number: Int) -> Text {
+  claim result.bytes == raised(number)
+
   var text = ""
   for byte in "{number}".bytes {
     text.push_char(if byte == '-' { '⁻' } else { superscript_digits[byte - '0'] })
