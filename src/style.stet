@@ -1,6 +1,7 @@
 // Writes a quantity in the house style.
 import ./number { Number }
 import ./prefix_choice { is_plain, is_plain_number }
+import ./printed
 import ./quantity { Quantity }
 import ./rounding { Measurement }
 import ./spelling
@@ -10,6 +11,8 @@ import ./unit { Factor, Unit }
 const space = "\u{a0}"
 
 pub fn write(quantity: Quantity) -> Text {
+  claim printed.shows(result.bytes, quantity)
+
   unit = unit_suffix(quantity.unit)
   match quantity.amount {
     :single(value) => number_text(value) + unit
@@ -20,19 +23,27 @@ pub fn write(quantity: Quantity) -> Text {
 
 // The two numbers share any power of ten, so they still end at the same decimal place.
 fn measurement_text(measurement: Measurement, unit: Str) -> Text {
+  claim printed.shows_measurement(result.bytes, measurement, unit.bytes)
+
   if is_plain(:uncertain(measurement)) {
     return if unit.is_empty() { pair_text(measurement) } else { "({pair_text(measurement)}){unit}" }
   }
 
   exponent = measurement.wider().magnitude()
-  "({pair_text(measurement.shifted(-exponent))}){times_ten(exponent)}{unit}"
+  pair = pair_text(measurement.shifted(-exponent))
+  prove printed.shows_pair(pair.bytes, exponent, measurement)
+  "({pair}){times_ten(exponent)}{unit}"
 }
 
 fn pair_text(measurement: Measurement) -> Text {
+  claim printed.shows_pair(result.bytes, 0, measurement)
+
   "{measurement.value.plain_text()}{space}±{space}{measurement.uncertainty.plain_text()}"
 }
 
 fn range_text(from: Number, to: Number, unit: Str) -> Text {
+  claim printed.shows_range(result.bytes, from, to, unit.bytes)
+
   if [from, to].any(end => not end.is_zero() and not is_plain_number(end)) {
     return wide_range_text(from, to, unit)
   }
@@ -47,24 +58,40 @@ fn range_text(from: Number, to: Number, unit: Str) -> Text {
 
 // Both ends get a power of ten, so that neither seems to share the other's.
 fn wide_range_text(from: Number, to: Number, unit: Str) -> Text {
-  [from, to]
-    .map(end => if end.is_zero() { "0{unit}" } else { scientific_text(end) + unit })
-    .join(" to ")
+  claim printed.shows_range(result.bytes, from, to, unit.bytes)
+
+  "{wide_end_text(from)}{unit} to {wide_end_text(to)}{unit}"
+}
+
+fn wide_end_text(end: Number) -> Text {
+  claim printed.shows_end(result.bytes, end)
+
+  if end.is_zero() { "0" } else { scientific_text(end) }
 }
 
 fn number_text(number: Number) -> Text {
+  claim printed.shows_number(result.bytes, number)
+
   if is_plain_number(number) { number.plain_text() } else { scientific_text(number) }
 }
 
 fn scientific_text(number: Number) -> Text {
+  claim printed.shows_number(result.bytes, number)
+
   exponent = number.magnitude()
   number.shifted(-exponent).plain_text() + times_ten(exponent)
 }
 
-fn times_ten(exponent: Int) -> Text { "{space}×{space}10{spelling.superscript(exponent)}" }
+fn times_ten(exponent: Int) -> Text {
+  claim result.bytes == printed.times_ten_to(exponent)
+
+  "{space}×{space}10{spelling.superscript(exponent)}"
+}
 
 // The unit, with the space that goes before it. A degree of angle has none.
 fn unit_suffix(unit: Unit) -> Text {
+  claim result.bytes == printed.spelled_unit(unit)
+
   first = unit.factors.first() else return ""
   if first.base == :degree { unit_text(unit) } else { space + unit_text(unit) }
 }
@@ -79,9 +106,15 @@ fn unit_text(unit: Unit) -> Text {
   product_text(above) + if below.size == 1 { "/{divisor}" } else { "/({divisor})" }
 }
 
-fn product_text(factors: [Factor]) -> Text { factors.map(factor_text).join("·") }
+fn product_text(factors: [Factor]) -> Text {
+  claim result.bytes == printed.spelled_product(factors, 1)
+
+  factors.map(factor_text).join("·")
+}
 
 fn factor_text(factor: Factor) -> Text {
+  claim result.bytes == printed.spelled_factor(factor, 1)
+
   power = if factor.power == 1 { "" } else { spelling.superscript(factor.power) }
   "{factor.prefix.symbol}{factor.base.symbol}{power}"
 }
