@@ -7,6 +7,12 @@ import ./unit { Base, Prefix }
 pub fn with_best_prefix(quantity: Quantity) -> Quantity {
   claim is_same_quantity(result, quantity)
 
+  // No other unit gains a prefix, which could make it another one, as an m would make "in" "min".
+  claim every at, factor in quantity.unit.factors {
+    result.unit.factors[at] == factor
+      or (at == 0 and factor.power > 0 and factor.base.takes_prefix())
+  }
+
   first = quantity.unit.factors.first() else return quantity
   if first.power < 0 or not first.base.takes_prefix() { return quantity }
 

@@ -21,6 +21,7 @@ pub fn Quantity.with_prefix(self, prefix: Prefix) -> Quantity {
   require not @unit.is_empty()
   claim is_same_quantity(result, self)
   claim result.unit.factors[0].prefix == prefix
+  claim result.unit.factors[1..] == @unit.factors[1..]
 
   var unit = @unit
   unit.factors[0].prefix = prefix
