@@ -18,7 +18,16 @@ type Notation =
   | bare_power  // 10^3
   | scientific  // 1.5e3 or 1.5 x 10^3
 
+const plain_characters = ascii_set("0123456789+-. ")
+
 pub fn read(typed: Str) -> Quantity {
+  // However two numbers are joined, a power of ten that may be for both is never guessed at.
+  claim if succeeds {
+    after read_term returned first {
+      every read_term returned second { not is_doubtful_pair(first, second) }
+    }
+  }
+
   text = spelling.normalize(typed)
   var input = scan.new(text.trim())
   quantity = if input.eat("(") { read_bracketed(edit input) } else { read_terms(edit input) }
@@ -85,9 +94,20 @@ fn read_term(edit input: Scanner) -> Term {
   Term { number, notation, unit: read_unit(edit input) }
 }
 
+// Anything that isn't known to be plain has a power of ten, so a new way to type one is covered
+// too.
 fn notation_of(typed: Str) -> Notation {
-  if typed.find_in(ascii_set("eE*xX")) is not none { return :scientific }
-  if typed.contains("^") { :bare_power } else { :plain }
+  claim (result == :plain)
+    == every byte in typed.bytes { byte is '0'..='9' | '+' | '-' | '.' | ' ' }
+  claim (result == :bare_power)
+    == (typed.starts_with("10^") or typed.starts_with("+10^") or typed.starts_with("-10^"))
+
+  if typed.skip(0, plain_characters) == typed.size { return :plain }
+  if ["10^", "+10^", "-10^"].any(start => typed.starts_with(start)) {
+    :bare_power
+  } else {
+    :scientific
+  }
 }
 
 fn eat_range_sign(edit input: Scanner) -> Bool {
@@ -115,6 +135,8 @@ fn in_one_unit(first: Term, second: Term) -> (Number, Number, Unit) {
     result.2 == if first.unit.is_empty() { second.unit } else { first.unit }
   }
 
+  claim (fails :doubtful_power_of_ten) == is_doubtful_pair(first, second)
+
   if first.unit.is_empty() {
     // In "1 to 5e3 Hz", the power of ten might be for both as well.
     is_doubtful = first.notation == :plain and second.notation == :scientific
@@ -126,6 +148,15 @@ fn in_one_unit(first: Term, second: Term) -> (Number, Number, Unit) {
   if not first.unit.is_like(second.unit) { fail Problem.different_units }
 
   (first.number, second.number.shifted(second.unit.scale() - first.unit.scale()), first.unit)
+}
+
+// The first would be another number if the second's power of ten were for it too, and has no unit
+// or power of its own to show that it isn't.
+spec fn is_doubtful_pair(first: Term, second: Term) -> Bool {
+  second.notation == :scientific
+    and first.number.digits.size > 0
+    and first.unit.factors.size == 0
+    and first.notation == :plain
 }
 
 spec fn is_kept(term: Term, number: Number, unit: Unit) -> Bool {
