@@ -4,7 +4,7 @@ import ./number { Number }
 import ./number_reader { read_exponent, read_last_digits, read_number }
 import ./problem { Problem }
 import ./quantity { Amount, Quantity, has_same_bases, is_same_number }
-import ./rounding { Measurement }
+import ./rounding { Measurement, is_rounding_of }
 import ./spelling
 import ./tolerance
 import ./unit { Unit }
@@ -22,10 +22,12 @@ const plain_characters = ascii_set("0123456789+-. ")
 
 pub fn read(typed: Str) -> Quantity {
   // However two numbers are joined, a power of ten that may be for both is never guessed at.
+  claim if succeeds { has_read_no_doubtful_pair() }
+
+  // What's read isn't changed on its way out.
   claim if succeeds {
-    after read_term returned first {
-      every read_term returned second { not is_doubtful_pair(first, second) }
-    }
+    (last read_bracketed returned found and found == result)
+      or (read_bracketed never called and last read_terms returned bare and bare == result)
   }
 
   text = spelling.normalize(typed)
@@ -39,6 +41,15 @@ pub fn read(typed: Str) -> Quantity {
 }
 
 fn read_bracketed(edit input: Scanner) -> Quantity {
+  claim if succeeds { has_read_no_doubtful_pair() }
+  claim if succeeds {
+    last read_terms returned terms
+      and last read_after_bracket(_, amount) returned found
+      and terms.unit.factors.size == 0
+      and amount == terms.amount
+      and found == result
+  }
+
   inside = read_terms(edit input)
   if not input.eat_token(")") { fail Problem.unclosed_bracket }
   if not inside.unit.is_empty() { fail Problem.unit_in_brackets }
@@ -48,11 +59,35 @@ fn read_bracketed(edit input: Scanner) -> Quantity {
 
 // What follows a closing bracket covers the whole amount, as in "(1 to 5) x 10^3 Hz".
 fn read_after_bracket(edit input: Scanner, amount: Amount) -> Quantity {
+  claim if succeeds {
+    last read_exponent returned exponent and result.amount == amount.shifted(exponent else 0)
+  }
+
   exponent = read_exponent(edit input) else 0
   Quantity { amount: amount.shifted(exponent), unit: read_unit(edit input) }
 }
 
 fn read_terms(edit input: Scanner) -> Quantity {
+  claim if succeeds { has_read_no_doubtful_pair() }
+
+  // A number that stands alone is kept as it is, and two make a range or a measurement.
+  claim if succeeds {
+    match read_term.calls.map(call => call.result) {
+      [some(term)] => (last read_after_bracket returned found and found == result)
+        or (result.amount == :single(term.number) and result.unit == term.unit)
+      [some(first), some(second)] =>
+        is_range_of(result, first, second) or is_measurement_of(result, first, second)
+      else => false
+    }
+  }
+
+  claim before read_after_bracket(_, amount) {
+    last read_term returned term
+      and last read_last_digits returned some(uncertainty)
+      and term.unit.factors.size == 0
+      and is_uncertain(amount, term.number, uncertainty)
+  }
+
   first = read_term(edit input)
   if first.unit.is_empty() and read_last_digits(edit input, first.number) is some(uncertainty) {
     return read_after_bracket(edit input, uncertain(first.number, uncertainty))
@@ -62,15 +97,21 @@ fn read_terms(edit input: Scanner) -> Quantity {
     return with_uncertainty(first, read_term(edit input))
   }
 
-  if eat_range_sign(edit input) {
-    (from, to, unit) = in_one_unit(first, read_term(edit input))
-    return Quantity { amount: :range(trim_zero(from, to), trim_zero(to, from)), unit }
-  }
+  if eat_range_sign(edit input) { return range_between(first, read_term(edit input)) }
 
   Quantity { amount: :single(first.number), unit: first.unit }
 }
 
+fn range_between(first: Term, second: Term) -> Quantity {
+  claim if succeeds { is_range_of(result, first, second) }
+
+  (from, to, unit) = in_one_unit(first, second)
+  Quantity { amount: :range(trim_zero(from, to), trim_zero(to, from)), unit }
+}
+
 fn with_uncertainty(first: Term, second: Term) -> Quantity {
+  claim if succeeds { is_measurement_of(result, first, second) }
+
   if tolerance.share_exponent(first.unit, second.unit) is some(exponent) {
     uncertainty = tolerance.share_of(first.number, second.number.shifted(exponent))
     return Quantity { amount: uncertain(first.number, uncertainty), unit: first.unit }
@@ -82,6 +123,9 @@ fn with_uncertainty(first: Term, second: Term) -> Quantity {
 
 // An uncertainty of zero has no digit to round to.
 fn uncertain(value: Number, uncertainty: Number) -> Amount {
+  claim succeeds == (uncertainty.digits.size > 0 and not uncertainty.is_negative)
+  claim if succeeds { is_uncertain(result, value, uncertainty) }
+
   if uncertainty.is_zero() or uncertainty.is_negative { fail Problem.bad_uncertainty }
   :uncertain(Measurement(value, uncertainty))
 }
@@ -94,8 +138,7 @@ fn read_term(edit input: Scanner) -> Term {
   Term { number, notation, unit: read_unit(edit input) }
 }
 
-// Anything that isn't known to be plain has a power of ten, so a new way to type one is covered
-// too.
+// Whatever isn't plain has a power of ten, so a new way to type one can't be missed.
 fn notation_of(typed: Str) -> Notation {
   claim (result == :plain)
     == every byte in typed.bytes { byte is '0'..='9' | '+' | '-' | '.' | ' ' }
@@ -136,6 +179,11 @@ fn in_one_unit(first: Term, second: Term) -> (Number, Number, Unit) {
   }
 
   claim (fails :doubtful_power_of_ten) == is_doubtful_pair(first, second)
+  claim if fails and not is_doubtful_pair(first, second) {
+    first.unit.factors.size > 0
+      and second.unit.factors.size > 0
+      and not has_same_bases(first.unit, second.unit)
+  }
 
   if first.unit.is_empty() {
     // In "1 to 5e3 Hz", the power of ten might be for both as well.
@@ -150,6 +198,18 @@ fn in_one_unit(first: Term, second: Term) -> (Number, Number, Unit) {
   (first.number, second.number.shifted(second.unit.scale() - first.unit.scale()), first.unit)
 }
 
+// A zero has no significant digits to keep, so it shows no more decimals than the range's other
+// end. Otherwise "0 Hz to 80 MHz" would start at 0.000000.
+fn trim_zero(end: Number, other_end: Number) -> Number {
+  if end.is_zero() { Number { ..end, place: max(end.place, other_end.place) } } else { end }
+}
+
+spec fn has_read_no_doubtful_pair() -> Bool {
+  after read_term returned first {
+    every read_term returned second { not is_doubtful_pair(first, second) }
+  }
+}
+
 // The first would be another number if the second's power of ten were for it too, and has no unit
 // or power of its own to show that it isn't.
 spec fn is_doubtful_pair(first: Term, second: Term) -> Bool {
@@ -159,13 +219,40 @@ spec fn is_doubtful_pair(first: Term, second: Term) -> Bool {
     and first.notation == :plain
 }
 
+spec fn is_range_of(quantity: Quantity, first: Term, second: Term) -> Bool {
+  quantity.unit == shared_unit(first, second)
+    and quantity.amount is :range(from, to)
+    and is_end_for(first, from, quantity.unit)
+    and is_end_for(second, to, quantity.unit)
+}
+
+// An end that's zero may lose decimals.
+spec fn is_end_for(term: Term, end: Number, unit: Unit) -> Bool {
+  if term.number.digits.size == 0 { end.digits.size == 0 } else { is_kept(term, end, unit) }
+}
+
+// The second is a share of the first, or else both are put in one unit. Then they're rounded.
+spec fn is_measurement_of(quantity: Quantity, first: Term, second: Term) -> Bool {
+  quantity.unit == shared_unit(first, second) and any value: Number, uncertainty: Number {
+    is_uncertain(quantity.amount, value, uncertainty)
+      and is_kept(first, value, quantity.unit)
+      and if tolerance.share_exponent(first.unit, second.unit) is some(exponent) {
+        tolerance.is_share(uncertainty, value, second.number.shifted(exponent))
+      } else {
+        is_kept(second, uncertainty, quantity.unit)
+      }
+  }
+}
+
+spec fn is_uncertain(amount: Amount, value: Number, uncertainty: Number) -> Bool {
+  amount is :uncertain(measurement) and is_rounding_of(measurement, value, uncertainty)
+}
+
+spec fn shared_unit(first: Term, second: Term) -> Unit {
+  if first.unit.factors.size == 0 { second.unit } else { first.unit }
+}
+
 spec fn is_kept(term: Term, number: Number, unit: Unit) -> Bool {
   if term.unit.factors.size == 0 { return number == term.number }
   has_same_bases(unit, term.unit) and is_same_number(number, unit, term.number, term.unit)
-}
-
-// A zero has no significant digits to keep, so it shows no more decimals than the range's other
-// end. Otherwise "0 Hz to 80 MHz" would start at 0.000000.
-fn trim_zero(end: Number, other_end: Number) -> Number {
-  if end.is_zero() { Number { ..end, place: max(end.place, other_end.place) } } else { end }
 }

@@ -9,8 +9,7 @@ pub type Measurement { pub readonly value: Number, pub readonly uncertainty: Num
 // The uncertainty keeps at most two significant digits, and the value ends where it does.
 pub fn Measurement.new(value: Number, uncertainty: Number) -> Measurement {
   require not uncertainty.is_zero() and not uncertainty.is_negative
-  claim is_rounded(result.value, value) and is_rounded(result.uncertainty, uncertainty)
-  claim result.uncertainty.digits.size == min(uncertainty.digits.size, 2)
+  claim is_rounding_of(result, value, uncertainty)
 
   place = uncertainty.place + max(uncertainty.digits.size - 2, 0)
   var rounded = round_to(uncertainty, place)
@@ -88,6 +87,12 @@ fn with_zeros(digits: [Digit], count: Size) -> List<Digit> {
   proof whole_splits(longer, digits.size)
   proof only_zeros_are_zero(longer[digits.size..])
   longer
+}
+
+pub spec fn is_rounding_of(rounded: Measurement, value: Number, uncertainty: Number) -> Bool {
+  is_rounded(rounded.value, value)
+    and is_rounded(rounded.uncertainty, uncertainty)
+    and rounded.uncertainty.digits.size == min(uncertainty.digits.size, 2)
 }
 
 // No number that ends at the same place is nearer to the exact one.
