@@ -38,8 +38,6 @@ pub proof fn powers_multiply(a: Int, b: Int) {
 pub proof fn whole_from_the_front(digits: [Digit]) {
   require digits.size > 0
   claim whole(digits) == digits[0] * ten_to(digits.size - 1) + whole(digits[1..])
-
-  whole_splits(digits, 1)
 }
 
 pub proof fn whole_with_digit(digits: [Digit], at: Int, digit: Digit) {

@@ -98,10 +98,6 @@ fn mark_size(from_opener: Str) -> Int {
   claim 2 <= result <= from_opener.size and ends_mark(from_opener.bytes, 0, result)
 
   (up_to_next, _) = from_opener[opener.size..].cut_text(opener)
-  proof pairs_appear(from_opener.bytes, 2, opener.bytes)
-  prove every at in 2..2 + up_to_next.size { not has_pair(from_opener.bytes, at, '[') }
-  prove up_to_next.size + 2 == from_opener.size
-    or has_pair(from_opener.bytes, up_to_next.size + 2, '[')
   prove every at in 2..up_to_next.size + 1 {
     has_pair(from_opener.bytes, at, ']') == appears_at(up_to_next.bytes, closer.bytes, at - 2)
   }

@@ -1,7 +1,5 @@
 // Turns a tolerance such as "100 mJ ± 2 %" into an uncertainty in the value's own unit.
-import ./digit_values {
-  only_zeros_are_zero, powers_multiply, ten_to, whole, whole_from_the_front, whole_with_digit,
-}
+import ./digit_values { powers_multiply, ten_to, whole, whole_from_the_front, whole_with_digit }
 import ./number { Digit, Number }
 import ./unit { Base, Unit }
 
@@ -24,7 +22,6 @@ pub fn share_of(value: Number, share: Number) -> Number {
 
   var digits = product(value.digits, share.digits), place = value.place + share.place
   while place < value.place and digits.last() == 0 {
-    invariant value.place + share.place <= place <= max(value.place + share.place, value.place)
     invariant whole(digits) * ten_to(place - value.place - share.place)
       == whole(value.digits) * whole(share.digits)
 
@@ -50,22 +47,21 @@ fn product(left: [Digit], right: [Digit]) -> List<Digit> {
   claim whole(result) == whole(left) * whole(right)
 
   var digits = List.filled(left.size + right.size, Digit(0))
-  proof only_zeros_are_zero(digits)
   for row, multiplier in reverse right {
-    invariant digits.size == left.size + right.size
     invariant every at in 0..row { digits[at] == 0 }
     invariant whole(digits) == whole(left) * whole(right[row..])
 
     spec before = digits
-    spec weight = ten_to(right.size - row - 1)
+    spec weight = ten_to(right.size - row - 1)  // What the multiplier's place is worth.
     var carry = 0
     for column, digit in reverse left {
       invariant digits.size == before.size and 0 <= carry <= 9
-      invariant every at in 0..row + 1 { digits[at] == 0 }
       invariant whole(digits) + carry * ten_to(left.size - column) * weight
         == whole(before) + multiplier * whole(left[column..]) * weight
 
       sum = Int(digits[row + column + 1]) + Int(multiplier) * Int(digit) + carry
+
+      // Changing one digit changes the whole by that much at its place.
       proof whole_with_digit(digits, row + column + 1, Digit(sum % 10))
       proof powers_multiply(left.size - column - 1, right.size - row - 1)
       proof whole_from_the_front(left[column..])
@@ -75,7 +71,6 @@ fn product(left: [Digit], right: [Digit]) -> List<Digit> {
 
     proof whole_with_digit(digits, row, Digit(carry))
     proof powers_multiply(left.size, right.size - row - 1)
-    proof whole_from_the_front(right[row..])
     digits[row] = Digit(carry)
   }
 
