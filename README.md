@@ -62,11 +62,19 @@ NOTES.md has the finer rules of the house style, and the questions that are stil
 
 ## What's proved, and what's tested
 
-Proved, for every input:
-- Choosing a prefix keeps each number's sign, significant digits and value, whatever the unit's power. So does putting two numbers that were typed with different prefixes into one unit. Both take the table of prefixes as given.
-- A value and its uncertainty end at the same decimal place. Each is the nearest number at that place, with a tie going to the even digit. The uncertainty is never zero. It has two significant digits, or one if it had only one.
-- The note is cut into prose and marks with nothing lost, and is put back together in order. Prose and unreadable marks are unchanged, and there's one flag for each unreadable mark.
+Proved, for every input on which the program doesn't panic or run forever:
+- **The note.** A mark starts at each `[[` that opens one, and ends at its first `]]` if it closes before another `[[`. Each mark that can be read is replaced by its typeset text. All else is unchanged and in order. Each unreadable mark gets one flag, with its line and column.
+- **The command.** Unless its output fails, it prints just the typeset note, writes a line for each flag, and exits with 1 if there are any and 0 if not. The wording of that line is only tested.
+- **From the numbers that were read to a quantity.** A value or an end of a range keeps its sign, significant digits and value, even if the two ends were typed with different prefixes. An end that's zero stays zero, but may lose decimals. A power of ten after brackets is for both numbers, and a share such as 2 % is multiplied out exactly.
+- **Rounding.** A value and its uncertainty end at the same decimal place. Each is the nearest number at that place, with a tie going to the even digit. The uncertainty is never zero. It has two significant digits, or one if it had only one.
+- **From that quantity to the printed text.** Whatever prefix is chosen, and whatever the unit's power, the printed digits, power of ten and unit come to the same sign, significant digits and value. A value and its uncertainty are printed with as many decimals as each other, and both ends of a range with the same unit. Only the first unit's prefix can change, and only if it takes one.
+- **A doubtful power of ten.** However two numbers are joined, the mark is never read if the first isn't zero, has no unit and is typed in plain digits, and the second has a power of ten with digits in front of it. No other pair gets that flag.
 
-A range holds just one unit, so its ends can't differ in it.
+The proofs start from the numbers and units that the reader picks out of a mark, and they take the tables of prefixes and units as given. So these are only tested:
+- Reading each number, unit and power of ten, in all their spellings, and telling a range from an uncertainty. That includes that a well-formed mark is read at all.
+- Which tolerances are a share of the value, and what %, ppm and ppb stand for.
+- The other marks that could mean two things, such as `100 +- 2% mJ`.
+- The tables, which prefix reads best, and when a power of ten or "to" is written.
+- That no note makes the program panic or hang. A few things are checked as it runs, such as that arithmetic doesn't overflow and that a whole number isn't written with zeros that it doesn't have, and it would panic if one failed.
 
-Only tested: finding where marks start and end, reading numbers and units, which marks could mean two things, the table of prefixes, which prefix reads best, working out a percentage, writing a quantity as text, and a flag's position. Besides the examples, test/rules.py checks what the built program prints for 30,000 random quantities against exact arithmetic, and that it flags those with a doubtful power of ten. test/large.py runs notes of several megabytes.
+Besides the examples, test/rules.py gives the built program about 70,000 random values, ranges, uncertainties and tolerances, in every unit but the degree of angle. It checks their digits against exact arithmetic, their prefixes against NOTES.md, and that the doubtful ones are flagged. test/large.py runs notes of several megabytes.
