@@ -68,12 +68,12 @@ Proved, for every input on which the program doesn't panic or run forever:
 - **From the numbers that were read to a quantity.** A value or an end of a range keeps its sign, significant digits and value, even if the two ends were typed with different prefixes. An end that's zero stays zero, but may lose decimals. A power of ten after brackets is for both numbers, and a share such as 2 % is multiplied out exactly.
 - **Rounding.** A value and its uncertainty end at the same decimal place. Each is the nearest number at that place, with a tie going to the even digit. The uncertainty is never zero. It has two significant digits, or one if it had only one.
 - **From that quantity to the printed text.** Whatever prefix is chosen, and whatever the unit's power, the printed digits, power of ten and unit come to the same sign, significant digits and value. A value and its uncertainty are printed with as many decimals as each other, and both ends of a range with the same unit. Only the first unit's prefix can change, and only if it takes one.
-- **A doubtful power of ten.** However two numbers are joined, the mark is never read if the first isn't zero, has no unit and is typed in plain digits, and the second has a power of ten with digits in front of it. No other pair gets that flag.
+- **A doubtful power of ten.** However two numbers are joined, the mark is never read if the first isn't zero, has no unit and is typed in plain digits, and the second has a power of ten with digits in front of it.
 
 The proofs start from the numbers and units that the reader picks out of a mark, and they take the tables of prefixes and units as given. So these are only tested:
-- Reading each number, unit and power of ten, in all their spellings, and telling a range from an uncertainty. That includes that a well-formed mark is read at all.
+- Reading each number, unit and power of ten, in all their spellings, and telling a range from an uncertainty.
 - Which tolerances are a share of the value, and what %, ppm and ppb stand for.
-- The other marks that could mean two things, such as `100 +- 2% mJ`.
+- The other marks that could mean two things, such as `100 +- 2% mJ`, and that no clear mark is flagged.
 - The tables, which prefix reads best, and when a power of ten or "to" is written.
 - That no note makes the program panic or hang. A few things are checked as it runs, such as that arithmetic doesn't overflow and that a whole number isn't written with zeros that it doesn't have, and it would panic if one failed.
 
