@@ -121,6 +121,11 @@ test "a range that's wrong or could mean two things is refused" {
   expect typeset("(1-2 ns) s") fails :unit_in_brackets
 }
 
+test "what may be a unit's power isn't taken for the end of a range" {
+  typed = each("500 mJ/cm-2", "9.8 m/s-2", "1.4 W/(m K)-1", "3000 cm-1.")
+  expect (shown(typed) catch _ { "refused" }) == "refused"
+}
+
 test "an uncertainty can be typed in many ways" {
   typed = each(
     "1.234 ± 0.056 mJ",
