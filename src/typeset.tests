@@ -1,8 +1,13 @@
 import random
 import ./problem { Problem }
+import ./unit { Base }
 
 // With ordinary spaces, so that the cases are easy to read.
 fn shown(typed: Str) -> Text { typeset(typed).replace("\u{a0}", " ") }
+
+fn shown_or_refused(typed: Str) -> Text {
+  shown(typed) catch _ { "refused" }
+}
 
 test "the prefix puts the number between 1 and 999" {
   expect shown(each("1500 fs", "1.500ps", "1.500e-12 s", "0.001500 nanoseconds")) == "1.500 ps"
@@ -123,7 +128,40 @@ test "a range that's wrong or could mean two things is refused" {
 
 test "what may be a unit's power isn't taken for the end of a range" {
   typed = each("500 mJ/cm-2", "9.8 m/s-2", "1.4 W/(m K)-1", "3000 cm-1.")
-  expect (shown(typed) catch _ { "refused" }) == "refused"
+  expect shown_or_refused(typed) == "refused"
+}
+
+const hyphens = ["-", "–", "−"]
+
+// Every unit as the last of a compound one, in each place that it can be.
+fn every_last_unit() -> List<Text> {
+  places = [("", ""), ("J*", ""), ("/", ""), ("1/", ""), ("J/", ""), ("J/s/", ""), ("J/(s*", ")")]
+  places.flat_map(((before, after)) => Base.all.map(base => "{before}{base.symbol}{after}"))
+}
+
+test "a hyphen and one digit that end a mark are a power above a slash, or else refused" {
+  (hyphen, digit, stop) = (each(hyphens), each(0..=9), each("", "."))
+  for last in every_last_unit() {
+    typed = "5 {last}{hyphen}{digit}{stop}"
+    is_power = not last.contains("/") and digit > 0 and stop == ""
+    expect (typed, shown_or_refused(typed))
+      == (typed, if is_power { shown("5 {last}^-{digit}") } else { "refused" })
+  }
+}
+
+test "a hyphen after a unit makes a range wherever it can't be a power" {
+  hyphen = each(hyphens)
+  for last in every_last_unit() {
+    for end in ["20", "2.5", "2e3", " 2"] {
+      expect shown("5 {last}{hyphen}{end}") == shown("5 {last} to {end}")
+    }
+
+    expect shown("5 {last}{hyphen}2 {last}") == shown("5 {last} to 2 {last}")
+  }
+
+  for powered in ["m2", "cm-1", "J/cm2", "J/cm²", "J/cm^(2)"] {
+    expect shown("5 {powered}{hyphen}2") == shown("5 {powered} to 2")
+  }
 }
 
 test "an uncertainty can be typed in many ways" {
