@@ -8,6 +8,7 @@ pub type Problem =
   | no_unit
   | unknown_unit(Text)
   | bad_power
+  | doubtful_hyphen
   | unclosed_bracket
   | product_after_slash
   | doubtful_product(Text)
@@ -28,6 +29,7 @@ pub fn Problem.message(self) -> Text {
     :no_unit => "expected a unit"
     :unknown_unit(word) => "unknown unit \"{word}\""
     :bad_power => "a unit's power has to be a whole number from -9 to 9, and not 0"
+    :doubtful_hyphen => "end with a power as in J/cm2 or J cm-2, or type a range with \"to\""
     :unclosed_bracket => "expected a closing bracket"
     :product_after_slash => "several units after a slash need brackets, as in J/(kg K)"
     :doubtful_product(word) => "if \"{word}\" is a unit of its own here, join it on with a *"

@@ -32,7 +32,10 @@ pub fn eat_after_spaces(edit input: Scanner, token: Str) -> Bool {
 fn read_divisor(edit input: Scanner) -> List<Factor> {
   has_brackets = input.eat_token("(")
   factors = read_product(edit input, is_divisor: true)
-  if has_brackets and not input.eat_token(")") { fail Problem.unclosed_bracket }
+  if has_brackets {
+    if not input.eat_token(")") { fail Problem.unclosed_bracket }
+    check_no_power_is_left(input)
+  }
 
   // People disagree on whether J/kg K divides by K.
   is_continued = starts_unit(input) or input.rest.trim_start().starts_with("*")
@@ -98,6 +101,7 @@ fn read_power(edit input: Scanner, is_divisor: Bool) -> Int {
   } else if starts_with_digit(input.rest) or (not is_divisor and starts_hyphen_power(input)) {
     read_integer(edit input)
   } else {
+    check_no_power_is_left(input)
     return 1
   }
 
@@ -115,6 +119,12 @@ fn starts_hyphen_power(input: Scanner) -> Bool {
 
   if unit_names.look_up(read_word(edit ahead)) is none { return false }
   ["-", "^-", "^(-", "^\{-"].any(minus => ahead.rest.starts_with(minus))
+}
+
+// A hyphen that isn't read as a minus goes on to make a range. But "5 J/cm-2" and "5 cm-1." are
+// likelier to end in a power, with a slash too many or the sentence's full stop.
+fn check_no_power_is_left(input: Scanner) {
+  if input.rest.trim_suffix(".").bytes is ['-', '0'..='9'] { fail Problem.doubtful_hyphen }
 }
 
 // "to" is the middle of a range.

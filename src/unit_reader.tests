@@ -43,7 +43,7 @@ test "the middle of a range is left" {
   expect read("ns-2e-3 ns") == "ns:1|-2e-3 ns"
   expect read("ns-20") == "ns:1|-20"
   expect read("s-2 min") == "s:1|-2 min"
-  expect read("W/m-2") == "W:1 m:-1|-2"
+  expect read("W/m-2 W/m") == "W:1 m:-1|-2 W/m"
   expect read("cm-1-5 cm-1") == "cm:-1|-5 cm-1"
   expect read("cm-1..5") == "cm:-1|..5"
 }
@@ -52,6 +52,7 @@ test "a unit that's wrong or could mean two things is refused" {
   expect read("furlong") fails Problem.unknown_unit("furlong")
   expect read(each("W/", "W*", "W/2")) fails :no_unit
   expect read(each("m^0", "m^10", "m^", "Hz^0.5", "Hz^(1/2)")) fails :bad_power
+  expect read(each("W/m-2", "W/(m K)-1", "cm-1.")) fails :doubtful_hyphen
   expect read("J/(kg K") fails :unclosed_bracket
   expect read(each("J/kg K", "J/kg*K", "J/(kg) K")) fails :product_after_slash
   expect read("m W") fails Problem.doubtful_product("m")
