@@ -244,6 +244,14 @@ test "a percentage isn't a share of a ratio, a level or a temperature" {
   expect typeset(each("50 % ± 2 ppm", "10 dBm ± 2 %", "25 °C ± 2 %")) fails :different_units
 }
 
+test "a percentage isn't a share of a ratio or a level that's per something" {
+  ratios = ["10 ppm/K ± 2 ppm", "0.5 %/K ± 0.1 %", "50 ppm/K ± 500 ppb"]
+  levels = ["-140 dBc/Hz ± 2 %", "-30 dBm/nm ± 10 %", "-150 dB/Hz ± 2 %"]
+  for typed in ratios[..] + levels {
+    expect (typed, shown_or_refused(typed)) == (typed, "refused")
+  }
+}
+
 test "a ratio or a degree that's followed by a space and a unit is refused" {
   ratio = each("100 +- 2% mJ", "80 +- 10 ppm MHz", "75 ± 2 percent W")
   expect typeset(ratio) fails :unit_after_ratio
