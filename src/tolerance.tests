@@ -1,3 +1,5 @@
+import ./unit { Factor, Power }
+
 fn number_of(whole: Int) -> Number {
   Number(false, "{whole}".bytes.map(byte => Digit(byte - '0')), 0)
 }
@@ -24,4 +26,36 @@ test "a share drops only the zeros beyond the value's last place" (
   part = share_of(signed, number_of(share).shifted(share_place))
   expect part.digits == number_of(exact).digits and not part.is_negative
   if exact > 0 { expect part.place == place }
+}
+
+// Points are typed in the value's own ratio or a finer one, as in 50 ppm/K ± 500 ppb.
+table may_be_points_of(tolerance: Base, value: Base) -> Bool {
+  _            | :percent => true
+  :ppm or :ppb | :ppm     => true
+  :ppb         | :ppb     => true
+  _            | _        => false
+}
+
+fn unit_of(factors: [(Base, Power)]) -> Unit {
+  Unit(factors.map(((base, power)) => Factor { prefix: :unprefixed, base, power }))
+}
+
+test "a tolerance is a share of a compound unit, unless that's a level or it may be in points" {
+  (ratio, exponent) = each((Base.percent, -2), (Base.ppm, -6), (Base.ppb, -9))
+  for first in Base.all {
+    for second in Base.all {
+      for power in [Power(-2), -1, 1] {
+        above: List<Base> = if power > 0 { [first, second] } else { [first] }
+        is_level = above.has(:decibel_milliwatt)
+          or above.has(:decibel_carrier)
+          or (above.has(:decibel) and (first == :hertz or second == :hertz))
+
+        may_be_points = above.any(base => may_be_points_of(ratio, base))
+        expected = if is_level or may_be_points { none } else { exponent }
+        value_unit = unit_of([(first, 1), (second, power)])
+        expect (first, second, power, share_exponent(value_unit, unit_of([(ratio, 1)])))
+          == (first, second, power, expected)
+      }
+    }
+  }
 }
