@@ -28,6 +28,8 @@ Reading
 - These are flagged, since each could mean two things: `J/kg K`, `5 m W`, `5 mJ min`, `5 -0.1 mm` and a bare `C`.
 - An uncertainty that's zero, negative or different on each side is flagged.
 - A tolerance in %, ppm or ppb is a share of the value. `50 % ± 2 %` and `50 ± 2 %` are percentage points, and a share of a level in decibels, °C or °F is flagged.
+- `dBm/nm`, `dBc/Hz` and `dB/Hz` are levels too, but `dB/km` and `°C/W` aren't.
+- `10 ppm/K ± 2 ppm` is flagged, since it may mean 2 ppm/K, and so is a finer ratio, as in `± 500 ppb`. A coarser one is a share, as in `10 ppm/K ± 5 %`.
 
 Digits
 - Every digit that's typed is significant, from the first that isn't zero. So `1500 fs` becomes `1.500 ps`, and `0.5 mJ` stays `0.5 mJ`, since `500 µJ` would claim two more digits.

@@ -5,14 +5,12 @@ import ./unit { Base, Unit }
 
 // The power of ten that a tolerance's unit stands for, if the tolerance is a share of the value.
 pub fn share_exponent(value_unit: Unit, tolerance_unit: Unit) -> Int? {
-  if value_unit.is_empty() { return none }
-
-  // In "50 % ± 2 %" it's percentage points, and 2 % of a level in dBm isn't 2 % of the power.
-  if sole_base(value_unit) is some(base) {
-    if ratio_exponent(base) is not none or not starts_at_zero(base) { return none }
+  exponent = try ratio_exponent(try sole_base(tolerance_unit))
+  if value_unit.is_empty() or is_level(value_unit) or may_be_points(value_unit, exponent) {
+    return none
   }
 
-  ratio_exponent(try sole_base(tolerance_unit))
+  exponent
 }
 
 // The exact product, without the zeros that it has beyond the value's last place. So 2 % of 100 is
@@ -89,6 +87,27 @@ table ratio_exponent(base: Base) -> Int? {
   else     => none
 }
 
-fn starts_at_zero(base: Base) -> Bool {
-  base is not :celsius | :fahrenheit | :decibel | :decibel_milliwatt | :decibel_carrier
+// A level doesn't start at zero, so 2 % of one in dBm isn't 2 % of the power. Noise in dBc/Hz or
+// dB/Hz is a level too, but a loss in dB/km and a drift in °C/h aren't.
+fn is_level(unit: Unit) -> Bool {
+  if sole_base(unit) is some(:celsius | :fahrenheit | :decibel) { return true }
+
+  has_hertz = unit.factors.any(factor => factor.base == :hertz)
+  bases_above_slash(unit).any(base => {
+    base is :decibel_milliwatt | :decibel_carrier or (base == :decibel and has_hertz)
+  })
+}
+
+// In "50 % ± 2 %" the tolerance is percentage points, and so it may be in "10 ppm/K ± 2 ppm". Of a
+// compound unit, a coarser ratio can only be a share, as in "10 ppm/K ± 5 %".
+fn may_be_points(value_unit: Unit, tolerance_exponent: Int) -> Bool {
+  if sole_base(value_unit) is some(base) { return ratio_exponent(base) is not none }
+
+  bases_above_slash(value_unit).any(base => {
+    ratio_exponent(base) is some(exponent) and tolerance_exponent <= exponent
+  })
+}
+
+fn bases_above_slash(unit: Unit) -> List<Base> {
+  unit.factors.filter(factor => factor.power > 0).map(factor => factor.base)
 }

@@ -252,6 +252,12 @@ test "a percentage isn't a share of a ratio or a level that's per something" {
   }
 }
 
+test "a percentage is a share of a loss, a drift or a finer ratio" {
+  expect shown("0.20 dB/km ± 5 %") == "(0.20 ± 0.01) dB/km"
+  expect shown("25 °C/W ± 4 %") == "(25 ± 1) °C/W"
+  expect shown("10 ppm/K ± 5 %") == "(10.0 ± 0.5) ppm/K"
+}
+
 test "a ratio or a degree that's followed by a space and a unit is refused" {
   ratio = each("100 +- 2% mJ", "80 +- 10 ppm MHz", "75 ± 2 percent W")
   expect typeset(ratio) fails :unit_after_ratio
