@@ -73,6 +73,10 @@ test "nothing may be left over" {
   expect typeset("5 fs pulses") fails Problem.unknown_unit("pulses")
 }
 
+test "an abbreviation after a unit isn't multiplied into it" {
+  expect shown_or_refused(each("50 nm PV", "35 fs TL", "80 MHz ML", "2 mm ET")) == "refused"
+}
+
 test "a range can be typed in many ways" {
   typed = each(
     "10-20 ns",
