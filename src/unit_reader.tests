@@ -1,5 +1,5 @@
 import ./spelling
-import ./unit { Base }
+import ./unit { Base, Prefix }
 
 // Returns each factor with its power, and then a bar and any text that's left.
 fn read(typed: Str) -> Text {
@@ -94,5 +94,28 @@ test "after any other unit, or after a power, a space multiplies" {
   others = every_symbol().filter(symbol => symbol is not "%" | "ppm" | "ppb" | "°")
   for first in others + ["deg C", "° F", "deg2", "deg^1", "%²", "ppm^-1"] {
     expect read("{first} MHz") == read("{first}*MHz")
+  }
+}
+
+const capitals = "ABCDEFGHIJKLMNOPQRSTUVWXYZ"
+
+// Whether the house style could print this word as a unit.
+fn is_house_unit(word: Str) -> Bool {
+  Base.all.any(base => Prefix.all.any(prefix => {
+    word == "{prefix.symbol}{base.symbol}"
+      and base.smallest.exponent <= prefix.exponent <= base.largest.exponent
+  }))
+}
+
+test "a space multiplies by a word in capitals only if the house style has that unit" {
+  (before, after) = each(("nm", ""), ("mm2", ""), ("J*s", "/K"))
+  for first in capitals.chars {
+    for second in capitals.chars {
+      for word in ["{first}", "{first}{second}", "{first}{second}L"] {
+        spaced = "{before} {word}{after}"
+        expect (spaced, read(spaced) catch _ { "refused" })
+          == (spaced, if is_house_unit(word) { read("{before}*{word}{after}") } else { "refused" })
+      }
+    }
   }
 }
