@@ -26,6 +26,7 @@ Reading
 - A power of ten belongs to its own number, unless it follows brackets.
 - A hyphen and one digit right after a unit are a power, as in `cm-1`, unless a unit with a positive power follows, as in `1 ns-2 ns`. If they end the mark below a slash or with a full stop, as in `5 J/cm-2` and `5 cm-1.`, it's flagged.
 - These are flagged, since each could mean two things: `J/kg K`, `5 m W`, `5 mJ min`, `5 -0.1 mm` and a bare `C`.
+- A word in capitals that follows a unit and a space is flagged if its prefix is too large for the house style, as in `50 nm PV` and `35 fs TL`.
 - An uncertainty that's zero, negative or different on each side is flagged.
 - A tolerance in %, ppm or ppb is a share of the value. `50 % ± 2 %` and `50 ± 2 %` are percentage points, and a share of a level in decibels, °C or °F is flagged.
 - `dBm/nm`, `dBc/Hz` and `dB/Hz` are levels too, but `dB/km` and `°C/W` aren't.

@@ -56,7 +56,7 @@ fn read_product(edit input: Scanner, is_divisor: Bool) -> List<Factor> {
       if last_bare is some(base) { check_space_after(base) }
 
       // A divisor's brackets already show that the m of W/(m K) is no prefix.
-      if not is_divisor { check_spaced_product(last_word, word) }
+      if not is_divisor { check_spaced_product(last_word, word, factor) }
     }
 
     factors.push(factor)
@@ -75,11 +75,19 @@ fn check_space_after(base: Base) {
 }
 
 // A space multiplies, but "5 m W" is likelier to be milliwatts, and "5 mJ min" a minimum.
-fn check_spaced_product(last_word: Str, word: Str) {
-  if word is "min" | "in" | "as" | "am" { fail Problem.doubtful_product(word) }
+fn check_spaced_product(last_word: Str, word: Str, factor: Factor) {
+  if word is "min" | "in" | "as" | "am" or is_abbreviation(word, factor) {
+    fail Problem.doubtful_product(word)
+  }
+
   if not last_word.is_empty() and unit_names.look_up(last_word + word) is not none {
     fail Problem.doubtful_product(last_word)
   }
+}
+
+// The PV of "50 nm PV" is "peak to valley", since the house style has no petavolts.
+fn is_abbreviation(word: Str, factor: Factor) -> Bool {
+  word == word.upper_ascii() and factor.prefix.exponent > factor.base.largest.exponent
 }
 
 fn read_factor(edit input: Scanner, is_divisor: Bool) -> Factor {
