@@ -1,17 +1,12 @@
 // Picks the prefix that makes a quantity easiest to read.
 import ./number { Number }
 import ./quantity { Amount, Quantity, is_same_quantity }
-import ./unit { Base, Prefix }
+import ./unit { Base, Prefix, Unit }
 
 // Only the first factor's prefix changes. The rest are conventions, as in J/cm² and cm⁻¹.
 pub fn with_best_prefix(quantity: Quantity) -> Quantity {
   claim is_same_quantity(result, quantity)
-
-  // No other unit gains a prefix, which could make it another one, as an m would make "in" "min".
-  claim every at, factor in quantity.unit.factors {
-    result.unit.factors[at] == factor
-      or (at == 0 and factor.power > 0 and factor.base.takes_prefix())
-  }
+  claim keeps_other_prefixes(result.unit, quantity.unit)
 
   first = quantity.unit.factors.first() else return quantity
   if first.power < 0 or not first.base.takes_prefix() { return quantity }
@@ -22,6 +17,14 @@ pub fn with_best_prefix(quantity: Quantity) -> Quantity {
 
   // If no prefix helps, it will be written with a power of ten, in the plain SI unit.
   best else quantity.with_prefix(if first.base == :gram { :kilo } else { :unprefixed })
+}
+
+// Only the first unit's prefix may differ, and only if it takes one. A prefix on any other could
+// make it another unit, as an m would make "in" "min".
+pub spec fn keeps_other_prefixes(shown: Unit, typed: Unit) -> Bool {
+  every at, factor in typed.factors {
+    shown.factors.get(at) == factor or (at == 0 and factor.power > 0 and factor.base.takes_prefix())
+  }
 }
 
 // Whether it's written with no power of ten.

@@ -63,6 +63,8 @@ fn read_after_bracket(edit input: Scanner, amount: Amount) -> Quantity {
     last read_exponent returned exponent and result.amount == amount.shifted(exponent else 0)
   }
 
+  claim if succeeds { last read_unit returned unit and result.unit == unit }
+
   exponent = read_exponent(edit input) else 0
   Quantity { amount: amount.shifted(exponent), unit: read_unit(edit input) }
 }

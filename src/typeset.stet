@@ -9,7 +9,9 @@ pub fn typeset(typed: Str) -> Text {
   // Whatever is read is printed, with the same values and significant digits.
   claim if reader.read(typed) returns quantity {
     succeeds and any shown: Quantity {
-      is_same_quantity(shown, quantity) and printed.shows(result.bytes, shown)
+      is_same_quantity(shown, quantity)
+        and prefix_choice.keeps_other_prefixes(shown.unit, quantity.unit)
+        and printed.shows(result.bytes, shown)
     }
   }
 
