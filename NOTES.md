@@ -3,6 +3,10 @@
 ## Open questions about the spec
 - **Should a tolerance before a unit with a negative power be flagged?** `100 +- 2% cm-1` is read as `(100 ± 2) %/cm`, just as `10 ppm K-1` is `10 ppm/K`, though it may mean 2 % of a wavenumber.
 - **Should a space multiply after a %, ppm, ppb or degree that has a power typed on it?** It does, so `5 deg2 s` is read as `5°²·s`. The power shows that it's a unit of its own.
+- **Should a percentage on a pure number be flagged?** `1.45 +- 2%` is read as percentage points, just as `50 ± 2 %` is, so a refractive index is printed as `(1 ± 2) %`.
+- **Should a power of ten that's typed only on the first number be flagged?** It's for that number alone, as was settled for `1.5e3 +- 20 W`. So `1.5e-3 +- 0.2 J` is printed as `(0.0 ± 0.2) J`, though both may be in millijoules.
+- **Should an unlikely power of a unit be flagged?** `0 V-5` is read as `0 V⁻⁵` and `3V3` as `3 V³`, though they may mean 0–5 V and 3.3 V. It would take a list of the powers that each unit may have.
+- **Should a mark that holds only a whole number be left alone?** It's typeset, so the Markdown link `[[1]](url)` and the code `x[[2]]` lose their brackets, with no flag.
 
 ## Rules that must always hold
 1. Changing a prefix never changes my value or its significant digits, even for squared units.

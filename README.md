@@ -60,6 +60,15 @@ NOTES.md has the finer rules of the house style, and the questions that are stil
 
 `[[25 deg C]]`, `[[10 ppm K-1]]` and `[[0.5 %/K]]` are read.
 
+**Some others.**
+
+| Flagged | Why | Type instead |
+|-|-|-|
+| `[[500 mJ/cm-2]]` | The `-2` may be a power or the end of a range | `[[500 mJ/cm2]]` or `[[500 mJ cm-2]]` |
+| `[[10 ppm/K +- 2 ppm]]` | The tolerance may be 2 ppm/K or a share of the value | `[[10 +- 2 ppm/K]]` |
+| `[[-140 dBc/Hz +- 2%]]` | It may be 2 % of the level or of the power | `[[-140 +- 3 dBc/Hz]]` |
+| `[[50 nm PV]]` | PV may be petavolts or "peak to valley" | `[[50 nm]] PV` |
+
 ## What's proved, and what's tested
 
 Proved, for every input on which the program doesn't panic or run forever:
