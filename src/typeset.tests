@@ -248,6 +248,21 @@ test "a percentage isn't a share of a ratio, a level or a temperature" {
   expect typeset(each("50 % ± 2 ppm", "10 dBm ± 2 %", "25 °C ± 2 %")) fails :different_units
 }
 
+test "a percentage that may be a share of a pure number is refused" {
+  typed = each("1.45 +- 2%", "0.22 ± 10 %", "1.45 +/- 20 ppm", "-2 +- 2.0 percent")
+  expect shown_or_refused(typed) == "refused"
+}
+
+test "a percentage is in points if it's below the value, or the mark shows that it is" {
+  expect shown("99.5 +- 0.2%") == "(99.5 ± 0.2) %"
+  expect shown("10 +- 2%") == "(10 ± 2) %"
+  expect shown("2.1 +- 2%") == "(2 ± 2) %"
+  expect shown("-50 +- 2 %") == "(−50 ± 2) %"
+  expect shown("0 +- 20 ppm") == "(0 ± 20) ppm"
+  expect shown(each("(1.45 +- 2) %", "1 % +- 2 %", "1 % +- 2", "1(2) %")) == "(1 ± 2) %"
+  expect shown("1 +- 2 ppm/K") == "(1 ± 2) ppm/K"
+}
+
 test "a percentage isn't a share of a ratio or a level that's per something" {
   ratios = ["10 ppm/K ± 2 ppm", "0.5 %/K ± 0.1 %", "50 ppm/K ± 500 ppb"]
   levels = ["-140 dBc/Hz ± 2 %", "-30 dBm/nm ± 10 %", "-150 dB/Hz ± 2 %"]
