@@ -7,7 +7,7 @@ import ./quantity { Amount, Quantity, has_same_bases, is_same_number }
 import ./rounding { Measurement, is_rounding_of }
 import ./spelling
 import ./tolerance
-import ./unit { Unit }
+import ./unit { Factor, Unit }
 import ./unit_reader { eat_after_spaces, read_unit }
 
 // One number, with the unit that's typed right after it.
@@ -23,6 +23,11 @@ const plain_characters = ascii_set("0123456789+-. ")
 pub fn read(typed: Str) -> Quantity {
   // However two numbers are joined, a power of ten that may be for both is never guessed at.
   claim if succeeds { has_read_no_doubtful_pair() }
+
+  // Without brackets, a percentage that would swamp a pure number is never taken for its unit.
+  claim if succeeds and result.amount is :uncertain(_) and read_bracketed never called {
+    has_read_no_doubtful_share()
+  }
 
   // What's read isn't changed on its way out.
   claim if succeeds {
@@ -219,6 +224,20 @@ spec fn is_doubtful_pair(first: Term, second: Term) -> Bool {
     and first.number.digits.size > 0
     and first.unit.factors.size == 0
     and first.notation == :plain
+}
+
+spec fn has_read_no_doubtful_share() -> Bool {
+  after read_term returned first {
+    every read_term returned second { not is_doubtful_share(first, second) }
+  }
+}
+
+// As percentage points, the second would be all of the first or more.
+spec fn is_doubtful_share(first: Term, second: Term) -> Bool {
+  first.unit.factors.size == 0
+    and second.unit.factors is [Factor { base: :percent | :ppm | :ppb, power: 1, .. }]
+    and first.number.digits.size > 0
+    and tolerance.is_no_larger(first.number, second.number)
 }
 
 spec fn is_range_of(quantity: Quantity, first: Term, second: Term) -> Bool {

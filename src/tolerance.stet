@@ -40,6 +40,14 @@ pub spec fn is_share(part: Number, value: Number, share: Number) -> Bool {
     and part.is_negative == (share.is_negative and part.digits.size > 0)
 }
 
+// Without its sign, the value is at most the tolerance.
+pub spec fn is_no_larger(value: Number, tolerance: Number) -> Bool {
+  place = min(value.place, tolerance.place)
+  not tolerance.is_negative
+    and whole(value.digits) * ten_to(value.place - place)
+      <= whole(tolerance.digits) * ten_to(tolerance.place - place)
+}
+
 // Long multiplication.
 fn product(left: [Digit], right: [Digit]) -> List<Digit> {
   claim whole(result) == whole(left) * whole(right)

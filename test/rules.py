@@ -37,12 +37,14 @@ SHAPES = [
     [("s", 1), ("m", -1), ("K", -1)], [("dB", 1), ("m", -1)], [],
 ]
 SOLE_UNITS = [[(base, 1)] for base in [*SPANS, *UNPREFIXED]]
+RATIO_UNITS = [[(base, 1)] for base in ["%", "ppm", "ppb"]]
 LOWERED = str.maketrans("⁰¹²³⁴⁵⁶⁷⁸⁹⁻−\u00a0", "0123456789-- ")
 RAISED = str.maketrans("0123456789-", "⁰¹²³⁴⁵⁶⁷⁸⁹⁻")
 RANGE_SIGNS = [" to ", "-", " – ", " .. "]
 PLUS_MINUS_SIGNS = [" +/- ", "+-", " ± ", r" \pm "]
 RATIOS = {"%": -2, " %": -2, " percent": -2, "ppm": -6, " ppm": -6, " ppb": -9}
 DOUBTFUL = "if the power of ten is for both numbers, put them in brackets"
+DOUBTFUL_SHARE = "type a share as a number, as in 1.45 +- 0.03, or use brackets, as in (1 +- 2) %"
 NO_UNCERTAINTY = "an uncertainty has to be above zero"
 NUMBER = r"(-?\d+(?:\.\d+)?)"
 POWER = r"(?: × 10(-?\d+))?"
@@ -234,6 +236,8 @@ def draw_pair(shape):
         shared, power = type_shared_power()
         typed = f"({first}{sign}{second}){shared} {unit.text}"
         scale += power
+    elif check is check_uncertain and shape in RATIO_UNITS and 0 < abs(value) <= other:
+        return typed, None, DOUBTFUL_SHARE
     if value != 0 and first_form == "plain" and second_form == "digits and power":
         return typed, None, DOUBTFUL
     return typed, check, (unit, value.scaleb(scale), other.scaleb(scale))
@@ -272,6 +276,23 @@ def draw_tolerance(shape):
     return typed, check_uncertain, (unit, value, exact.quantize(Decimal(1).scaleb(last_place)))
 
 
+def draw_points():
+    """As in 50 ± 2 %. The numbers are often equal, or differ only in a digit that's rounded off."""
+    first, value, first_form = type_number()
+    if first_form != "plain" or value == 0:
+        return draw_points()
+    step = Decimal(1).scaleb(place(value) - rng.randint(1, 4))
+    other = rng.choice([abs(value), abs(value).normalize(), abs(value) + step * rng.randint(-1, 1)])
+    second = f"{other:f}"
+    ratio = rng.choice(list(RATIOS))
+    typed = f"{first}{rng.choice(PLUS_MINUS_SIGNS)}{second}{ratio}"
+    if abs(value) <= other:
+        return typed, None, DOUBTFUL_SHARE
+
+    unit = type_unit([(ratio.strip().replace("percent", "%"), 1)])
+    return typed, check_uncertain, (unit, value, Decimal(second))
+
+
 def run_on(quantities):
     note = "".join(f"[[{quantity}]]\n" for quantity in quantities)
     run = subprocess.run([os.environ["PROGRAM"]], input=note.encode(), capture_output=True)
@@ -298,6 +319,7 @@ def check_flagged(cases):
 DRAWS = {draw_single: 11_000, draw_pair: 25_000, draw_last_digits: 6_000, draw_tolerance: 8_000}
 drawn = [draw(rng.choice(SHAPES)) for draw, count in DRAWS.items() for _ in range(count)]
 drawn += [draw(shape) for draw in DRAWS for shape in SOLE_UNITS for _ in range(150)]
+drawn += [draw_points() for _ in range(3_000)]
 check_flagged([(typed, message) for typed, check, message in drawn if not check])
 
 cases = [(typed, check, facts) for typed, check, facts in drawn if check]
