@@ -49,6 +49,14 @@ NOTES.md has the finer rules of the house style, and the questions that are stil
 
 `[[0 to 5e3 Hz]]` is read, and so is `[[1 to 10^3 Hz]]`, where the power has no digits in front of it.
 
+**A percentage on a pure number.** An uncertainty with no brackets is flagged if its only unit is the second number's %, ppm or ppb, and the first isn't zero and, ignoring its sign, is no larger than the second.
+
+| Flagged | If it's a share of the value | If both are percentages |
+|-|-|-|
+| `[[1.45 +- 2%]]` | `[[1.45 +- 0.03]]` | `[[(1.45 +- 2) %]]` or `[[1.45 % +- 2 %]]` |
+
+`[[99.5 +- 0.2%]]` and `[[50 ± 2 %]]` are percentage points. So a gain of `[[10 +- 2%]]` is still read as (10 ± 2) %, with no flag. Type it as `[[10 +- 0.2]]`.
+
 **A unit after a percent or a degree.** A mark is flagged wherever %, ppm, ppb or a degree of angle, in any spelling, is followed by a space and then a unit whose power is typed as positive or not at all.
 
 | Flagged | Type instead |

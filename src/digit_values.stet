@@ -47,3 +47,22 @@ pub proof fn whole_with_digit(digits: [Digit], at: Int, digit: Digit) {
 
   if at < digits.size - 1 { whole_with_digit(digits[..digits.size - 1], at, digit) }
 }
+
+pub proof fn longer_is_larger(short: [Digit], long: [Digit]) {
+  claim if short.size < long.size and long[0] != 0 { whole(short) < whole(long) }
+
+  if short.size < long.size {
+    whole_from_the_front(long)
+    powers_multiply(short.size, long.size - 1 - short.size)
+  }
+}
+
+pub proof fn first_difference_decides(left: [Digit], right: [Digit]) {
+  claim if left.size == right.size { (left <= right) == (whole(left) <= whole(right)) }
+
+  if left.size == right.size and left.size > 0 {
+    whole_from_the_front(left)
+    whole_from_the_front(right)
+    first_difference_decides(left[1..], right[1..])
+  }
+}

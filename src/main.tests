@@ -44,6 +44,18 @@ test "a doubtful power of ten stays as typed, and its flag says where it is" wit
   })
 }
 
+test "the flag for a percentage on a pure number says how to retype it" with scenarios {
+  with_tool(() => {
+    note = "An index of [[1.45 +- 2%]].\n"
+    expect run_command("", input: note) == CommandResult {
+      exit_code: 1,
+      stdout: note,
+      stderr: "<stdin>:1:13: [[1.45 +- 2%]]: "
+        + "type a share as a number, as in 1.45 +- 0.03, or use brackets, as in (1 +- 2) %\n",
+    }
+  })
+}
+
 test "the flag for a unit after a ratio or a degree says how to retype it" with scenarios {
   with_tool(() => {
     note = "[[100 +- 2% mJ]]\nat [[300 deg K]]\n"

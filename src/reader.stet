@@ -37,7 +37,12 @@ pub fn read(typed: Str) -> Quantity {
 
   text = spelling.normalize(typed)
   var input = scan.new(text.trim())
-  quantity = if input.eat("(") { read_bracketed(edit input) } else { read_terms(edit input) }
+  quantity = if input.eat("(") {
+    read_bracketed(edit input)
+  } else {
+    read_terms(edit input, is_bracketed: false)
+  }
+
   if not input.is_at_end() {
     fail Problem.unexpected(input.rest.trim_start().first_chars(1))
   }
@@ -55,7 +60,7 @@ fn read_bracketed(edit input: Scanner) -> Quantity {
       and found == result
   }
 
-  inside = read_terms(edit input)
+  inside = read_terms(edit input, is_bracketed: true)
   if not input.eat_token(")") { fail Problem.unclosed_bracket }
   if not inside.unit.is_empty() { fail Problem.unit_in_brackets }
 
@@ -74,8 +79,11 @@ fn read_after_bracket(edit input: Scanner, amount: Amount) -> Quantity {
   Quantity { amount: amount.shifted(exponent), unit: read_unit(edit input) }
 }
 
-fn read_terms(edit input: Scanner) -> Quantity {
+fn read_terms(edit input: Scanner, is_bracketed: Bool) -> Quantity {
   claim if succeeds { has_read_no_doubtful_pair() }
+  claim if succeeds and result.amount is :uncertain(_) and not is_bracketed {
+    has_read_no_doubtful_share()
+  }
 
   // A number that stands alone is kept as it is, and two make a range or a measurement.
   claim if succeeds {
@@ -101,7 +109,9 @@ fn read_terms(edit input: Scanner) -> Quantity {
   }
 
   if eat_one_of(edit input, ["±", "+/-", "+-", `\pm`]) {
-    return with_uncertainty(first, read_term(edit input))
+    second = read_term(edit input)
+    if not is_bracketed { check_no_share_is_meant(first, second) }
+    return with_uncertainty(first, second)
   }
 
   if eat_range_sign(edit input) { return range_between(first, read_term(edit input)) }
@@ -114,6 +124,18 @@ fn range_between(first: Term, second: Term) -> Quantity {
 
   (from, to, unit) = in_one_unit(first, second)
   Quantity { amount: :range(trim_zero(from, to), trim_zero(to, from)), unit }
+}
+
+// A unit that's typed once is for both numbers, but a ratio may be a share of the first instead.
+fn check_no_share_is_meant(first: Term, second: Term) {
+  claim fails == is_doubtful_share(first, second)
+
+  if not first.unit.is_empty() or first.number.is_zero() { return }
+
+  // "50 ± 2 %" is too common to refuse, but "1.45 ± 2 %" is unlikely to be percentage points.
+  if tolerance.is_ratio(second.unit) and tolerance.swamps(second.number, first.number) {
+    fail Problem.doubtful_share
+  }
 }
 
 fn with_uncertainty(first: Term, second: Term) -> Quantity {

@@ -1,6 +1,10 @@
 // Turns a tolerance such as "100 mJ ± 2 %" into an uncertainty in the value's own unit.
-import ./digit_values { powers_multiply, ten_to, whole, whole_from_the_front, whole_with_digit }
-import ./number { Digit, Number }
+import ./digit_values {
+  first_difference_decides, longer_is_larger, powers_multiply, ten_to, whole, whole_from_the_front,
+  whole_with_digit,
+}
+import ./number { Digit, Digits, Number }
+import ./rounding { round_to }
 import ./unit { Base, Unit }
 
 // The power of ten that a tolerance's unit stands for, if the tolerance is a share of the value.
@@ -38,6 +42,27 @@ pub spec fn is_share(part: Number, value: Number, share: Number) -> Bool {
     and whole(part.digits) * ten_to(dropped) == whole(value.digits) * whole(share.digits)
     and (part.place >= value.place or part.digits.last() != 0)
     and part.is_negative == (share.is_negative and part.digits.size > 0)
+}
+
+pub fn is_ratio(unit: Unit) -> Bool {
+  sole_base(unit) is some(base) and ratio_exponent(base) is not none
+}
+
+pub fn swamps(tolerance: Number, value: Number) -> Bool {
+  claim result == is_no_larger(value, tolerance)
+
+  place = min(value.place, tolerance.place)  // At the finer place, neither loses a digit.
+  not tolerance.is_negative
+    and is_at_most(round_to(value, place).digits, round_to(tolerance, place).digits)
+}
+
+fn is_at_most(left: Digits, right: Digits) -> Bool {
+  claim result == (whole(left) <= whole(right))
+
+  proof longer_is_larger(left, right)
+  proof longer_is_larger(right, left)
+  proof first_difference_decides(left, right)
+  if left.size == right.size { left <= right } else { left.size < right.size }
 }
 
 // Without its sign, the value is at most the tolerance.

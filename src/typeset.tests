@@ -250,7 +250,9 @@ test "a percentage isn't a share of a ratio, a level or a temperature" {
 
 test "a percentage that may be a share of a pure number is refused" {
   typed = each("1.45 +- 2%", "0.22 ± 10 %", "1.45 +/- 20 ppm", "-2 +- 2.0 percent")
-  expect shown_or_refused(typed) == "refused"
+  expect typeset(typed) fails :doubtful_share
+  expect typeset("(1.45 +- 2%)") fails :unit_in_brackets
+  expect typeset("1.45 +- -2%") fails :bad_uncertainty
 }
 
 test "a percentage is in points if it's below the value, or the mark shows that it is" {
