@@ -224,10 +224,29 @@ test "a power of ten that may be for one number or for both is refused" {
   expect typeset(typed) fails :doubtful_power_of_ten
 }
 
+test "a power of ten on a value and not on its uncertainty is refused" {
+  typed = each(
+    "1.5e-3 +- 0.2 J",
+    "1.5e3 +- 20 W",
+    "1.5 x 10^14 ± 0.2 W/cm2",
+    "(1.5E-3 +/- 0.2) J",
+    "1.5e-3 J +- 0.2",
+    "1.5e-3 +- 0.2",
+    "1.5e3 +- 2%",
+    "0e3 +- 20 W",
+  )
+  expect shown_or_refused(typed) == "refused"
+}
+
 test "a power of ten that can mean only one thing is read" {
   expect shown(each("(2-3)e14 W/cm2", "2e14-3e14 W/cm2")) == "0.2–0.3 PW/cm²"
   expect shown("1.5 J +- 2e-3 J") == "(1.500 ± 0.002) J"
-  expect shown("1.5e3 +- 20 W") == "(1.500 ± 0.020) kW"
+  expect shown(each("1.5e3 W +- 20 W", "1.5e3 +- 2.0e1 W")) == "(1.500 ± 0.020) kW"
+  expect shown("1.5e3 W +- 2%") == "(1.50 ± 0.03) kW"
+  expect shown("10^3 +- 20 W") == "(1.000 ± 0.020) kW"
+  expect shown("1.5e3 +- 10^2 W") == "(1.5 ± 0.1) kW"
+  expect shown(each("1.5e-3 +- 0.2e-3 J", "(1.5 +- 0.2)e-3 J")) == "(1.5 ± 0.2) mJ"
+  expect shown("1e-3 to 5 J") == "0.001–5 J"
   expect shown("1.5(2)e3 W") == "(1.5 ± 0.2) kW"
   expect shown("0 to 5e3 Hz") == "0–5 kHz"
   expect shown("1 to 10^3 Hz") == "0.001–1 kHz"
