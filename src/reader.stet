@@ -24,6 +24,9 @@ pub fn read(typed: Str) -> Quantity {
   // However two numbers are joined, a power of ten that may be for both is never guessed at.
   claim if succeeds { has_read_no_doubtful_pair() }
 
+  // Nor is one that's on a value and not on its uncertainty.
+  claim if succeeds and result.amount is :uncertain(_) { has_read_no_power_on_value_alone() }
+
   // Without brackets, a percentage that would swamp a pure number is never taken for its unit.
   claim if succeeds and result.amount is :uncertain(_) and read_bracketed never called {
     has_read_no_doubtful_share()
@@ -246,6 +249,19 @@ spec fn is_doubtful_pair(first: Term, second: Term) -> Bool {
     and first.number.digits.size > 0
     and first.unit.factors.size == 0
     and first.notation == :plain
+}
+
+spec fn has_read_no_power_on_value_alone() -> Bool {
+  after read_term returned first {
+    every read_term returned second { not is_power_on_value_alone(first, second) }
+  }
+}
+
+// Only a unit on each number shows that the second doesn't share the first's power of ten.
+spec fn is_power_on_value_alone(first: Term, second: Term) -> Bool {
+  first.notation == :scientific
+    and second.notation == :plain
+    and not (first.unit.factors.size > 0 and second.unit.factors.size > 0)
 }
 
 spec fn has_read_no_doubtful_share() -> Bool {

@@ -44,6 +44,7 @@ RANGE_SIGNS = [" to ", "-", " – ", " .. "]
 PLUS_MINUS_SIGNS = [" +/- ", "+-", " ± ", r" \pm "]
 RATIOS = {"%": -2, " %": -2, " percent": -2, "ppm": -6, " ppm": -6, " ppb": -9}
 DOUBTFUL = "if the power of ten is for both numbers, put them in brackets"
+POWER_ON_VALUE = "type a shared power of ten as (1.5 +- 0.2)e-3, or give each number a power or unit"
 DOUBTFUL_SHARE = "type a share as a number, as in 1.45 +- 0.03, or use brackets, as in (1 +- 2) %"
 NO_UNCERTAINTY = "an uncertainty has to be above zero"
 NUMBER = r"(-?\d+(?:\.\d+)?)"
@@ -225,10 +226,20 @@ def draw_pair(shape):
     second, other, second_form = type_number(is_uncertainty=check is check_uncertain)
     sign = rng.choice(RANGE_SIGNS if check is check_range else PLUS_MINUS_SIGNS)
     unit = type_unit(shape)
+    is_power_on_value = (
+        check is check_uncertain and first_form == "digits and power" and second_form == "plain"
+    )
     if shape and rng.random() < 0.6:
         first_unit = type_unit(shape)
         typed = f"{first} {first_unit.text}{sign}{second} {unit.text}"
         return typed, check, (first_unit, value.scaleb(first_unit.scale), other.scaleb(unit.scale))
+
+    # The second number takes the first's unit.
+    if shape and check is check_uncertain and rng.random() < 0.2:
+        typed = f"{first} {unit.text}{sign}{second}"
+        if is_power_on_value:
+            return typed, None, POWER_ON_VALUE
+        return typed, check, (unit, value.scaleb(unit.scale), other.scaleb(unit.scale))
 
     # The first number takes the second's unit, so it may be meant to take its power of ten too.
     typed, scale = f"{first}{sign}{second} {unit.text}", unit.scale
@@ -240,6 +251,8 @@ def draw_pair(shape):
         return typed, None, DOUBTFUL_SHARE
     if value != 0 and first_form == "plain" and second_form == "digits and power":
         return typed, None, DOUBTFUL
+    if is_power_on_value:
+        return typed, None, POWER_ON_VALUE
     return typed, check, (unit, value.scaleb(scale), other.scaleb(scale))
 
 
