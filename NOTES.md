@@ -3,7 +3,6 @@
 ## Open questions about the spec
 - **Should a tolerance before a unit with a negative power be flagged?** `100 +- 2% cm-1` is read as `(100 ± 2) %/cm`, just as `10 ppm K-1` is `10 ppm/K`, though it may mean 2 % of a wavenumber.
 - **Should a space multiply after a %, ppm, ppb or degree that has a power typed on it?** It does, so `5 deg2 s` is read as `5°²·s`. The power shows that it's a unit of its own.
-- **Should a power of ten that's typed only on the first number be flagged?** It's for that number alone, as was settled for `1.5e3 +- 20 W`. So `1.5e-3 +- 0.2 J` is printed as `(0.0 ± 0.2) J`, though both may be in millijoules.
 - **Should an unlikely power of a unit be flagged?** `0 V-5` is read as `0 V⁻⁵` and `3V3` as `3 V³`, though they may mean 0–5 V and 3.3 V. It would take a list of the powers that each unit may have.
 - **Should a mark that holds only a whole number be left alone?** It's typeset, so the Markdown link `[[1]](url)` and the code `x[[2]]` lose their brackets, with no flag.
 
@@ -14,7 +13,7 @@
 4. Both ends of a range share one unit.
 5. A mark that can't be read stays as I typed it, and I'm told where it is.
 6. Nothing outside the marks changes.
-7. A power of ten that could be meant for one number or for both is never guessed at, however it's typed.
+7. A power of ten that could be meant for one number or for both is never guessed at, however it's typed, and whichever side of the ± it's on.
 
 ## Other rules
 Marks
@@ -26,7 +25,7 @@ Reading
 - A comma in a number is flagged. Digits before the point may be in groups of three, as in `12 500`.
 - A typed power of ten is from −999 to 999, so that a short mark can't call for endless zeros. A unit's power is a whole number from −9 to 9, and not 0. There's no limit on digits.
 - If only one of two numbers has a unit, it's for both. If both have one, they may differ only in their prefixes.
-- A power of ten belongs to its own number, unless it follows brackets.
+- A power of ten belongs to its own number, unless it follows brackets. If a value has one with digits in front of it and its uncertainty has none, it's flagged unless each has its own unit, even if the value is zero.
 - A hyphen and one digit right after a unit are a power, as in `cm-1`, unless a unit with a positive power follows, as in `1 ns-2 ns`. If they end the mark below a slash or with a full stop, as in `5 J/cm-2` and `5 cm-1.`, it's flagged.
 - These are flagged, since each could mean two things: `J/kg K`, `5 m W`, `5 mJ min`, `5 -0.1 mm` and a bare `C`.
 - A word in capitals that follows a unit and a space is flagged if its prefix is too large for the house style, as in `50 nm PV` and `35 fs TL`.

@@ -49,6 +49,16 @@ NOTES.md has the finer rules of the house style, and the questions that are stil
 
 `[[0 to 5e3 Hz]]` is read, and so is `[[1 to 10^3 Hz]]`, where the power has no digits in front of it.
 
+**A power of ten on the value alone.** An uncertainty is also flagged if its first number has a power of ten with digits in front of it and its second has no power of ten, unless each has its own unit. That too holds for every spelling, inside brackets, and with no unit at all.
+
+| Flagged | If the power is for both | If it's for the value only |
+|-|-|-|
+| `[[1.5e3 +- 20 W]]` | `[[(1.5 +- 20)e3 W]]` | `[[1.5e3 W +- 20 W]]` |
+| `[[1.5e-3 J +- 0.2]]` | `[[(1.5 +- 0.2)e-3 J]]` or `[[1.5(2)e-3 J]]` | `[[1.5e-3 J +- 0.2 J]]` |
+| `[[1.5e3 +- 2]]` | `[[1.5e3 +- 2e3]]` | `[[1.5e3 +- 2e0]]` |
+
+`[[1.5e3 W +- 2%]]` and `[[10^3 +- 20 W]]` are read. So is the range `[[1e-3 to 5 J]]`, where the power is for the first end alone.
+
 **A percentage on a pure number.** An uncertainty with no brackets is flagged if its only unit is the second number's %, ppm or ppb, and the first isn't zero and, ignoring its sign, is no larger than the second.
 
 | Flagged | If it's a share of the value | If both are percentages |

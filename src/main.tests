@@ -44,6 +44,18 @@ test "a doubtful power of ten stays as typed, and its flag says where it is" wit
   })
 }
 
+test "the flag for a power of ten on the value alone says how to retype it" with scenarios {
+  with_tool(() => {
+    write_file("note.txt", "Pulses of [[1500 fs]]\nat [[1.5e-3 +- 0.2 J]].\n")
+    expect run_command("note.txt") == CommandResult {
+      exit_code: 1,
+      stdout: "Pulses of 1.500\u{a0}ps\nat [[1.5e-3 +- 0.2 J]].\n",
+      stderr: "note.txt:2:4: [[1.5e-3 +- 0.2 J]]: "
+        + "type a shared power of ten as (1.5 +- 0.2)e-3, or give each number a power or unit\n",
+    }
+  })
+}
+
 test "the flag for a percentage on a pure number says how to retype it" with scenarios {
   with_tool(() => {
     note = "An index of [[1.45 +- 2%]].\n"

@@ -17,6 +17,7 @@ pub type Problem =
   | unit_in_brackets
   | different_units
   | doubtful_power_of_ten
+  | power_on_value_alone
   | doubtful_share
   | bad_uncertainty
   | unexpected(Text)
@@ -39,6 +40,8 @@ pub fn Problem.message(self) -> Text {
     :unit_in_brackets => "the unit goes after the closing bracket"
     :different_units => "the two units differ by more than their prefixes"
     :doubtful_power_of_ten => "if the power of ten is for both numbers, put them in brackets"
+    :power_on_value_alone =>
+      "type a shared power of ten as (1.5 +- 0.2)e-3, or give each number a power or unit"
     :doubtful_share =>
       "type a share as a number, as in 1.45 +- 0.03, or use brackets, as in (1 +- 2) %"
     :bad_uncertainty => "an uncertainty has to be above zero"

@@ -55,6 +55,7 @@ pub fn read(typed: Str) -> Quantity {
 
 fn read_bracketed(edit input: Scanner) -> Quantity {
   claim if succeeds { has_read_no_doubtful_pair() }
+  claim if succeeds and result.amount is :uncertain(_) { has_read_no_power_on_value_alone() }
   claim if succeeds {
     last read_terms returned terms
       and last read_after_bracket(_, amount) returned found
@@ -84,6 +85,7 @@ fn read_after_bracket(edit input: Scanner, amount: Amount) -> Quantity {
 
 fn read_terms(edit input: Scanner, is_bracketed: Bool) -> Quantity {
   claim if succeeds { has_read_no_doubtful_pair() }
+  claim if succeeds and result.amount is :uncertain(_) { has_read_no_power_on_value_alone() }
   claim if succeeds and result.amount is :uncertain(_) and not is_bracketed {
     has_read_no_doubtful_share()
   }
@@ -143,6 +145,13 @@ fn check_no_share_is_meant(first: Term, second: Term) {
 
 fn with_uncertainty(first: Term, second: Term) -> Quantity {
   claim if succeeds { is_measurement_of(result, first, second) }
+  claim (fails :power_on_value_alone) == is_power_on_value_alone(first, second)
+
+  // In "1.5e-3 ± 0.2 J", the power of ten might be for both.
+  is_doubtful = first.notation == :scientific and second.notation == :plain
+  if is_doubtful and (first.unit.is_empty() or second.unit.is_empty()) {
+    fail Problem.power_on_value_alone
+  }
 
   if tolerance.share_exponent(first.unit, second.unit) is some(exponent) {
     uncertainty = tolerance.share_of(first.number, second.number.shifted(exponent))

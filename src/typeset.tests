@@ -235,7 +235,7 @@ test "a power of ten on a value and not on its uncertainty is refused" {
     "1.5e3 +- 2%",
     "0e3 +- 20 W",
   )
-  expect shown_or_refused(typed) == "refused"
+  expect typeset(typed) fails :power_on_value_alone
 }
 
 test "a power of ten that can mean only one thing is read" {
