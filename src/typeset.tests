@@ -306,10 +306,16 @@ test "a ratio or a degree that's followed by a space and a unit is refused" {
   expect typeset(degree) fails :unit_after_degree
 }
 
+test "a tolerance isn't multiplied into a unit with a negative power" {
+  expect shown_or_refused(each("100 +- 2% cm-1", "10 +- 2 ppm K-1")) == "refused"
+}
+
 test "a ratio or a degree that can mean only one thing is read" {
   expect shown("100 mJ +- 2%") == "(100 ± 2) mJ"
   expect shown("25 deg C") == "25 °C"
+  expect shown("100 cm-1 +- 2%") == "(100 ± 2) cm⁻¹"
   expect shown("10 ppm K-1") == "10 ppm/K"
+  expect shown(each("10 +- 2 ppm/K", "(10 +- 2) ppm K-1")) == "(10 ± 2) ppm/K"
   expect shown("5 deg s-1") == "5°/s"
   expect shown("0.5 %/K") == "0.5 %/K"
   expect shown("20 ppm*m") == "20 ppm·m"
