@@ -310,6 +310,47 @@ test "a tolerance isn't multiplied into a unit with a negative power" {
   expect shown_or_refused(each("100 +- 2% cm-1", "10 +- 2 ppm K-1")) == "refused"
 }
 
+const plus_minus_signs = [" ± ", "+-", " +/- ", ` \pm `]
+const ratio_spellings = ["%", " %", " percent", " Percent", "ppm", " PPM", " ppb"]
+
+test "a ratio after ± is joined to any unit by a space only if the mark shows it's no tolerance" {
+  (sign, ratio) = (each(plus_minus_signs), each(ratio_spellings))
+  for base in Base.all {
+    for (space, power) in [(" ", "-1"), ("\u{a0}", "⁻²"), (" \n ", "^(-1) s-1"), (" ", "^-1/s")] {
+      rest = "{base.symbol}{power}"
+      unit = "{ratio}{space}{rest}"
+      for value in ["100", "1", "0", "10^2"] {
+        typed = "{value}{sign}2{unit}"
+        expect (typed, shown_or_refused(typed)) == (typed, "refused")
+      }
+
+      product = shown("(100 ± 2){ratio}*{rest}")
+      for typed in [
+        "(100{sign}2){unit}",
+        "100(2){unit}",
+        "100{unit}{sign}2{unit}",
+        "100{unit}{sign}2",
+        "100{sign}2{ratio}^1{space}{rest}",
+        "100{sign}2{ratio} * {rest}",
+      ] {
+        expect (typed, shown_or_refused(typed)) == (typed, product)
+      }
+
+      expect shown("1 to 2{unit}") == shown("1 to 2{ratio}*{rest}")
+    }
+  }
+}
+
+test "after ±, a space still multiplies unless the unit starts with a ratio" {
+  for base in Base.all.filter(base => base is not :percent | :ppm | :ppb) {
+    for unit in ["{base.symbol} cm-1", "{base.symbol}*% cm-1", "{base.symbol}^-1 %"] {
+      expect shown("100 ± 2 {unit}") == shown("(100 ± 2) {unit}")
+    }
+  }
+
+  expect shown(each("10 ± 2 ppm / K", "10 ± 2 ppm /K")) == "(10 ± 2) ppm/K"
+}
+
 test "a ratio or a degree that can mean only one thing is read" {
   expect shown("100 mJ +- 2%") == "(100 ± 2) mJ"
   expect shown("25 deg C") == "25 °C"
