@@ -1,7 +1,6 @@
 # Notes
 
 ## Open questions about the spec
-- **Should a tolerance before a unit with a negative power be flagged?** `100 +- 2% cm-1` is read as `(100 ± 2) %/cm`, just as `10 ppm K-1` is `10 ppm/K`, though it may mean 2 % of a wavenumber.
 - **Should a space multiply after a %, ppm, ppb or degree that has a power typed on it?** It does, so `5 deg2 s` is read as `5°²·s`. The power shows that it's a unit of its own.
 - **Should an unlikely power of a unit be flagged?** `0 V-5` is read as `0 V⁻⁵` and `3V3` as `3 V³`, though they may mean 0–5 V and 3.3 V. It would take a list of the powers that each unit may have.
 - **Should a mark that holds only a whole number be left alone?** It's typeset, so the Markdown link `[[1]](url)` and the code `x[[2]]` lose their brackets, with no flag.
@@ -32,6 +31,7 @@ Reading
 - An uncertainty that's zero, negative or different on each side is flagged.
 - A tolerance in %, ppm or ppb is a share of the value. `50 % ± 2 %` and `50 ± 2 %` are percentage points, and a share of a level in decibels, °C or °F is flagged.
 - `1.45 ± 2 %` is flagged, since it may be a share of a pure number. That's when there are no brackets, the only unit is the second number's %, ppm or ppb, and the first isn't zero and, without its sign, is no larger than the second. They're compared before rounding.
+- `100 ± 2 % cm-1` is flagged too. That's when there are no brackets around the numbers, the first has no unit, and the second's is typed as %, ppm or ppb with no power, a space and another unit. A slash or a `*` joins them even after a space, so `10 ± 2 ppm /K` is read.
 - `dBm/nm`, `dBc/Hz` and `dB/Hz` are levels too, but `dB/km` and `°C/W` aren't.
 - `10 ppm/K ± 2 ppm` is flagged, since it may mean 2 ppm/K, and so is a finer ratio, as in `± 500 ppb`. A coarser one is a share, as in `10 ppm/K ± 5 %`.
 

@@ -67,11 +67,13 @@ NOTES.md has the finer rules of the house style, and the questions that are stil
 
 `[[99.5 +- 0.2%]]` and `[[50 ± 2 %]]` are percentage points. So a gain of `[[10 +- 2%]]` is still read as (10 ± 2) %, with no flag. Type it as `[[10 +- 0.2]]`.
 
-**A unit after a percent or a degree.** A mark is flagged wherever %, ppm, ppb or a degree of angle, in any spelling, is followed by a space and then a unit whose power is typed as positive or not at all.
+**A unit after a percent or a degree.** A mark is flagged wherever %, ppm, ppb or a degree of angle, in any spelling, is followed by a space and then a unit whose power is typed as positive or not at all. In an uncertainty with no brackets and no unit on its first number, a negative power is flagged too, if the second number's unit starts with the %, ppm or ppb.
 
 | Flagged | Type instead |
 |-|-|
 | `[[100 +- 2% mJ]]` | `[[100 mJ +- 2%]]` |
+| `[[100 +- 2% cm-1]]` | `[[100 cm-1 +- 2%]]` |
+| `[[10 +- 2 ppm K-1]]` | `[[10 +- 2 ppm/K]]` or `[[(10 +- 2) ppm K-1]]` |
 | `[[300 deg K]]` | `[[300 K]]` |
 | `[[1.4 W/(m deg K)]]` | `[[1.4 W/(m K)]]` |
 | `[[20 ppm m]]` | `[[20 ppm*m]]`, if it really is a product |

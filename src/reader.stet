@@ -8,10 +8,15 @@ import ./rounding { Measurement, is_rounding_of }
 import ./spelling
 import ./tolerance
 import ./unit { Factor, Unit }
-import ./unit_reader { eat_after_spaces, read_unit }
+import ./unit_reader { eat_after_spaces, read_unit, starts_spaced_ratio }
 
 // One number, with the unit that's typed right after it.
-type Term { number: Number, notation: Notation, unit: Unit }
+type Term {
+  number: Number,
+  notation: Notation,
+  unit: Unit,
+  has_spaced_ratio: Bool,  // It's typed like "2 % cm-1", and not like "2 %/cm".
+}
 
 type Notation =
   | plain       // 1500
@@ -133,9 +138,12 @@ fn range_between(first: Term, second: Term) -> Quantity {
 
 // A unit that's typed once is for both numbers, but a ratio may be a share of the first instead.
 fn check_no_share_is_meant(first: Term, second: Term) {
-  claim fails == is_doubtful_share(first, second)
+  claim fails
+    == (is_doubtful_share(first, second) or (first.unit.is_empty() and second.has_spaced_ratio))
 
-  if not first.unit.is_empty() or first.number.is_zero() { return }
+  if not first.unit.is_empty() { return }
+  if second.has_spaced_ratio { fail Problem.unit_after_ratio }
+  if first.number.is_zero() { return }
 
   // "50 ± 2 %" is too common to refuse, but "1.45 ± 2 %" is unlikely to be percentage points.
   if tolerance.is_ratio(second.unit) and tolerance.swamps(second.number, first.number) {
@@ -176,7 +184,8 @@ fn read_term(edit input: Scanner) -> Term {
   start = input.offset()
   number = read_number(edit input)
   notation = notation_of(input.text_since(start))
-  Term { number, notation, unit: read_unit(edit input) }
+  has_spaced_ratio = starts_spaced_ratio(input)
+  Term { number, notation, unit: read_unit(edit input), has_spaced_ratio }
 }
 
 // Whatever isn't plain has a power of ten, so a new way to type one can't be missed.

@@ -307,7 +307,7 @@ test "a ratio or a degree that's followed by a space and a unit is refused" {
 }
 
 test "a tolerance isn't multiplied into a unit with a negative power" {
-  expect shown_or_refused(each("100 +- 2% cm-1", "10 +- 2 ppm K-1")) == "refused"
+  expect typeset(each("100 +- 2% cm-1", "10 +- 2 ppm K-1")) fails :unit_after_ratio
 }
 
 const plus_minus_signs = [" ± ", "+-", " +/- ", ` \pm `]

@@ -29,6 +29,13 @@ pub fn eat_after_spaces(edit input: Scanner, token: Str) -> Bool {
   input.rest.trim_start().starts_with(token) and input.eat_token(token)
 }
 
+// Whether %, ppm or ppb comes next, with no power typed on it, and then a space and another unit.
+pub fn starts_spaced_ratio(input: Scanner) -> Bool {
+  var ahead = copy input
+  word = read_word(edit ahead)
+  starts_unit(ahead) and unit_names.look_up(word)?.base is some(:percent | :ppm | :ppb)
+}
+
 fn read_divisor(edit input: Scanner) -> List<Factor> {
   has_brackets = input.eat_token("(")
   factors = read_product(edit input, is_divisor: true)
