@@ -62,6 +62,11 @@ fn rewrite(piece: marks.Piece) -> Outcome {
 
   claim if result.problem is not none { result.text == piece.typed }
 
+  // A citation or an index in code, such as x[[2]], keeps its brackets.
+  claim if piece.is_mark and marks.contents(piece.typed) is some(typed) {
+    result.problem is not none or any byte in typed.bytes { byte is not '0'..='9' }
+  }
+
   if not piece.is_mark { return Outcome { text: piece.typed } }
   text = typeset_mark(piece.typed) catch problem { return Outcome { text: piece.typed, problem } }
   Outcome { text }
