@@ -3,7 +3,6 @@
 ## Open questions about the spec
 - **Should a space multiply after a %, ppm, ppb or degree that has a power typed on it?** It does, so `5 deg2 s` is read as `5°²·s`. The power shows that it's a unit of its own.
 - **Should an unlikely power of a unit be flagged?** `0 V-5` is read as `0 V⁻⁵` and `3V3` as `3 V³`, though they may mean 0–5 V and 3.3 V. It would take a list of the powers that each unit may have.
-- **Should a mark that holds only a whole number be left alone?** It's typeset, so the Markdown link `[[1]](url)` and the code `x[[2]]` lose their brackets, with no flag.
 
 ## Rules that must always hold
 1. Changing a prefix never changes my value or its significant digits, even for squared units.
@@ -18,6 +17,7 @@
 Marks
 - A mark may wrap across lines, and its quantity is then printed on one. It has to close before the next one opens.
 - `\[[` opens no mark, and is printed as it is, with its backslash.
+- A mark that holds nothing but the digits 0 to 9 is flagged, wherever it stands. With anything else in it, even a space, it's read.
 - Of three or more opening brackets, the last two open the mark, as in `[[[5 nm]]]`. The first `]]` closes it.
 
 Reading

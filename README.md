@@ -80,6 +80,8 @@ NOTES.md has the finer rules of the house style, and the questions that are stil
 
 `[[25 deg C]]`, `[[10 ppm K-1]]` and `[[0.5 %/K]]` are read.
 
+**Digits alone.** A mark that holds nothing but the digits 0 to 9 is flagged, so the Markdown link `[[1]](url)` and the code `x[[2]]` stay as typed. Type a whole number without a mark. `[[ 12 ]]`, `[[-5]]` and `[[12.0]]` are read.
+
 **Some others.**
 
 | Flagged | Why | Type instead |

@@ -82,6 +82,20 @@ test "the flag for a unit after a ratio or a degree says how to retype it" with 
   })
 }
 
+test "a mark of digits alone has a flag of its own, which an empty mark doesn't get"
+    with scenarios {
+  with_tool(() => {
+    note = "x[[007]] [[]]\n"
+    expect run_command("", input: note) == CommandResult {
+      exit_code: 1,
+      stdout: note,
+      stderr: "<stdin>:1:2: [[007]]: "
+        + "digits alone may be a citation or code, so type a whole number without a mark\n"
+        + "<stdin>:1:10: [[]]: expected a number\n",
+    }
+  })
+}
+
 test "a flag quotes only the start of a long mark" with scenarios {
   with_tool(() => {
     expect run_command("", input: "[[{"é".repeat(100)}]]").stderr

@@ -2,6 +2,7 @@
 
 pub type Problem =
   | unclosed_mark
+  | only_digits
   | no_number
   | comma
   | exponent_too_large
@@ -25,6 +26,7 @@ pub type Problem =
 pub fn Problem.message(self) -> Text {
   match self {
     :unclosed_mark => "this mark is never closed"
+    :only_digits => "digits alone may be a citation or code, so type a whole number without a mark"
     :no_number => "expected a number"
     :comma => "a comma could be a decimal point or a thousands separator"
     :exponent_too_large => "a power of ten has to be from -999 to 999"

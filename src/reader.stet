@@ -37,10 +37,19 @@ pub fn read(typed: Str) -> Quantity {
     has_read_no_doubtful_share()
   }
 
+  claim if succeeds {
+    any byte in typed.bytes { byte is not '0'..='9' }
+  }
+
   // What's read isn't changed on its way out.
   claim if succeeds {
     (last read_bracketed returned found and found == result)
       or (read_bracketed never called and last read_terms returned bare and bare == result)
+  }
+
+  // There's nothing in it to typeset, and it may be the link [[1]](url) or the code x[[2]].
+  if typed.bytes.all(byte => byte.is_digit()) {
+    fail if typed.is_empty() { Problem.no_number } else { Problem.only_digits }
   }
 
   text = spelling.normalize(typed)

@@ -377,6 +377,9 @@ test "the house style reads back unchanged, from any jumble that can be read" (s
     written = typeset(typed) catch _ { continue }
     if has_power_past_999(written) {
       expect typeset(written) fails :exponent_too_large
+    } else if written.bytes.all(byte => byte.is_digit()) {
+      expect typeset(written) fails :only_digits
+      expect (typed, typeset(" {written}")) == (typed, written)
     } else {
       expect (typed, typeset(written)) == (typed, written)
     }

@@ -46,6 +46,7 @@ RATIOS = {"%": -2, " %": -2, " percent": -2, "ppm": -6, " ppm": -6, " ppb": -9}
 DOUBTFUL = "if the power of ten is for both numbers, put them in brackets"
 POWER_ON_VALUE = "type a shared power of ten as (1.5 +- 0.2)e-3, or give each number a power or unit"
 DOUBTFUL_SHARE = "type a share as a number, as in 1.45 +- 0.03, or use brackets, as in (1 +- 2) %"
+ONLY_DIGITS = "digits alone may be a citation or code, so type a whole number without a mark"
 NO_UNCERTAINTY = "an uncertainty has to be above zero"
 NUMBER = r"(-?\d+(?:\.\d+)?)"
 POWER = r"(?: × 10(-?\d+))?"
@@ -217,7 +218,10 @@ def check_uncertain(line, typed_unit, value, uncertainty):
 def draw_single(shape):
     number, value, _ = type_number()
     unit = type_unit(shape)
-    return f"{number} {unit.text}", check_single, (unit, value.scaleb(unit.scale))
+    typed = f"{number} {unit.text}" if shape else number + rng.choice(["", " "])
+    if re.fullmatch("[0-9]+", typed):
+        return typed, None, ONLY_DIGITS
+    return typed, check_single, (unit, value.scaleb(unit.scale))
 
 
 def draw_pair(shape):
@@ -337,7 +341,10 @@ check_flagged([(typed, message) for typed, check, message in drawn if not check]
 
 cases = [(typed, check, facts) for typed, check, facts in drawn if check]
 lines = typeset([typed for typed, _, _ in cases])
-for (typed, check, facts), line, again in zip(cases, lines, typeset(lines)):
+
+# Digits alone are flagged, so they're marked again with a space.
+marked_again = typeset([re.sub("^[0-9]+$", r" \g<0>", line) for line in lines])
+for (typed, check, facts), line, again in zip(cases, lines, marked_again):
     try:
         check(line.translate(LOWERED), *facts)
         assert again == line, f"marked again, it becomes {again}"
