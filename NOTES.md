@@ -1,8 +1,7 @@
 # Notes
 
 ## Open questions about the spec
-- **Should a space multiply after a %, ppm, ppb or degree that has a power typed on it?** It does, so `5 deg2 s` is read as `5°²·s`. The power shows that it's a unit of its own.
-- **Should an unlikely power of a unit be flagged?** `0 V-5` is read as `0 V⁻⁵` and `3V3` as `3 V³`, though they may mean 0–5 V and 3.3 V. It would take a list of the powers that each unit may have.
+None.
 
 ## Rules that must always hold
 1. Changing a prefix never changes my value or its significant digits, even for squared units.
@@ -27,6 +26,7 @@ Reading
 - A power of ten belongs to its own number, unless it follows brackets. If a value has one with digits in front of it and its uncertainty has none, it's flagged unless each has its own unit, even if the value is zero.
 - A hyphen and one digit right after a unit are a power, as in `cm-1`, unless a unit with a positive power follows, as in `1 ns-2 ns`. If they end the mark below a slash or with a full stop, as in `5 J/cm-2` and `5 cm-1.`, it's flagged.
 - These are flagged, since each could mean two things: `J/kg K`, `5 m W`, `5 mJ min`, `5 -0.1 mm` and a bare `C`.
+- A space multiplies after a %, ppm, ppb or degree that has a power typed on it, so `5 deg2 s` is `5°²·s`.
 - A word in capitals that follows a unit and a space is flagged if its prefix is too large for the house style, as in `50 nm PV` and `35 fs TL`.
 - An uncertainty that's zero, negative or different on each side is flagged.
 - A tolerance in %, ppm or ppb is a share of the value. `50 % ± 2 %` and `50 ± 2 %` are percentage points, and a share of a level in decibels, °C or °F is flagged.

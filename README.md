@@ -35,7 +35,7 @@ It exits with 0 if every mark was read, 1 if any was flagged, 2 if the note or t
 
 These units take any SI prefix: s, m, g, J, eV, W, Hz, V, A, Ω, F, T, K, N, Pa, bar, Torr, L, mol, rad and sr. These take none: °, °C, °F, min, h, in, Å, dB, dBm, dBc, %, ppm and ppb. Symbols are case-sensitive. Names such as `femtoseconds` work too. Keep signs such as `<` and `~` outside the mark.
 
-NOTES.md has the finer rules of the house style, and the questions that are still open.
+NOTES.md has the finer rules of the house style.
 
 ## Marks that could mean two things
 
@@ -91,6 +91,8 @@ NOTES.md has the finer rules of the house style, and the questions that are stil
 | `[[-140 dBc/Hz +- 2%]]` | It may be 2 % of the level or of the power | `[[-140 +- 3 dBc/Hz]]` |
 | `[[50 nm PV]]` | PV may be petavolts or "peak to valley" | `[[50 nm]] PV` |
 
+**Two that aren't flagged.** A digit right after a unit is its power. So `[[3V3]]` prints as 3 V³, and `[[0 V-5]]` as 0 V⁻⁵. Type `[[3.3 V]]` and `[[0-5 V]]`.
+
 ## What's proved, and what's tested
 
 Proved, for every input on which the program doesn't panic or run forever:
@@ -99,12 +101,14 @@ Proved, for every input on which the program doesn't panic or run forever:
 - **From the numbers that were read to a quantity.** A value or an end of a range keeps its sign, significant digits and value, even if the two ends were typed with different prefixes. An end that's zero stays zero, but may lose decimals. A power of ten after brackets is for both numbers, and a share such as 2 % is multiplied out exactly.
 - **Rounding.** A value and its uncertainty end at the same decimal place. Each is the nearest number at that place, with a tie going to the even digit. The uncertainty is never zero. It has two significant digits, or one if it had only one.
 - **From that quantity to the printed text.** Whatever prefix is chosen, and whatever the unit's power, the printed digits, power of ten and unit come to the same sign, significant digits and value. A value and its uncertainty are printed with as many decimals as each other, and both ends of a range with the same unit. Only the first unit's prefix can change, and only if it takes one.
-- **A doubtful power of ten.** However two numbers are joined, the mark is never read if the first isn't zero, has no unit and is typed in plain digits, and the second has a power of ten with digits in front of it.
+- **A doubtful power of ten.** However two numbers are joined, the mark is never read if the first isn't zero, has no unit and is typed in plain digits, and the second has a power of ten with digits in front of it. Nor is an uncertainty read if the first has such a power and the second is in plain digits, unless each has a unit.
+- **A percentage on a pure number.** An uncertainty with no brackets is never read if its only unit is the second number's %, ppm or ppb, and the first isn't zero and, ignoring its sign, is no larger than the second.
+- **Digits alone.** A mark that holds nothing but the digits 0 to 9 stays as typed, and is flagged.
 
 The proofs start from the numbers and units that the reader picks out of a mark, and they take the tables of prefixes and units as given. So these are only tested:
 - Reading each number, unit and power of ten, in all their spellings, and telling a range from an uncertainty.
 - Which tolerances are a share of the value, and what %, ppm and ppb stand for.
-- The other marks that could mean two things, such as `100 +- 2% mJ`, and that no clear mark is flagged.
+- The other marks that could mean two things, such as `100 +- 2% mJ` and `100 +- 2% cm-1`, and that no clear mark is flagged.
 - The tables, which prefix reads best, and when a power of ten or "to" is written.
 - That no note makes the program panic or hang. A few things are checked as it runs, such as that arithmetic doesn't overflow and that a whole number isn't written with zeros that it doesn't have, and it would panic if one failed.
 

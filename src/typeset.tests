@@ -363,6 +363,12 @@ test "a ratio or a degree that can mean only one thing is read" {
   expect shown("1.5 mm mrad") == "1.5 mm·mrad"
 }
 
+test "a digit right after a unit is its power, even where that's unlikely" {
+  expect shown("3V3") == "3 V³"
+  expect shown("0 V-5") == "0 V⁻⁵"
+  expect shown("5 deg2 s") == "5°²·s"
+}
+
 const fragments = [
   "0", "1", "5", "99", "250", ".", "e", "-", " ", " ", "±", " to ", "(", ")", "x10^", "^", "²", "⁻",
   "/", "*", "m", "fs", "J", "cm", "%", "°", "C", "dB",

@@ -24,5 +24,8 @@ check("[" * MILLION, "[" * MILLION, flags=1)
 check(f"[[0.{'9' * MILLION} ± 0.01 J]]", "(1.00 ± 0.01) J")
 check(f"[[1500.{'7' * MILLION} fs]]", f"1.500{'7' * MILLION} ps")
 check(f"[[1.{'0' * MILLION} J ± 2 %]]", "(1.000 ± 0.020) J")
+check(f"[[1.{'0' * MILLION}1 ± 1.{'0' * MILLION} %]]", "(1.0 ± 1.0) %")
+for flagged in [f"[[1 ± 1.{'0' * MILLION} %]]", f"[[{'7' * MILLION}]]"]:
+    check(flagged, flagged, flags=1)
 check(f"[[1{' ' * MILLION}J{'*s' * 100_000}]]", f"1 J{'·s' * 100_000}")
 check("[[1e999 ± 1e-999]]", f"1{'0' * 999}.{'0' * 999} ± 0.{'0' * 998}1")
