@@ -52,8 +52,8 @@ pub proof fn longer_is_larger(short: [Digit], long: [Digit]) {
   claim if short.size < long.size and long[0] != 0 { whole(short) < whole(long) }
 
   if short.size < long.size {
-    whole_from_the_front(long)
-    powers_multiply(short.size, long.size - 1 - short.size)
+    whole_from_the_front(long)  // Its first digit is worth at least a 1 in that place.
+    powers_multiply(short.size, long.size - 1 - short.size)  // That's beyond all of the short one.
   }
 }
 
@@ -61,8 +61,8 @@ pub proof fn first_difference_decides(left: [Digit], right: [Digit]) {
   claim if left.size == right.size { (left <= right) == (whole(left) <= whole(right)) }
 
   if left.size == right.size and left.size > 0 {
-    whole_from_the_front(left)
-    whole_from_the_front(right)
+    whole_from_the_front(left)   // A first digit outweighs all that follow it.
+    whole_from_the_front(right)  // The same holds of the other number.
     first_difference_decides(left[1..], right[1..])
   }
 }
