@@ -51,7 +51,7 @@ test "the flag for a power of ten on the value alone says how to retype it" with
       exit_code: 1,
       stdout: "Pulses of 1.500\u{a0}ps\nat [[1.5e-3 +- 0.2 J]].\n",
       stderr: "note.txt:2:4: [[1.5e-3 +- 0.2 J]]: "
-        + "type a shared power of ten as (1.5 +- 0.2)e-3, or give each number a power or unit\n",
+        + "type a shared power of ten as (1.5 +- 0.2)e-3, or give both a unit or both a power\n",
     }
   })
 }

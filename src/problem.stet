@@ -43,7 +43,7 @@ pub fn Problem.message(self) -> Text {
     :different_units => "the two units differ by more than their prefixes"
     :doubtful_power_of_ten => "if the power of ten is for both numbers, put them in brackets"
     :power_on_value_alone =>
-      "type a shared power of ten as (1.5 +- 0.2)e-3, or give each number a power or unit"
+      "type a shared power of ten as (1.5 +- 0.2)e-3, or give both a unit or both a power"
     :doubtful_share =>
       "type a share as a number, as in 1.45 +- 0.03, or use brackets, as in (1 +- 2) %"
     :bad_uncertainty => "an uncertainty has to be above zero"

@@ -44,7 +44,7 @@ RANGE_SIGNS = [" to ", "-", " – ", " .. "]
 PLUS_MINUS_SIGNS = [" +/- ", "+-", " ± ", r" \pm "]
 RATIOS = {"%": -2, " %": -2, " percent": -2, "ppm": -6, " ppm": -6, " ppb": -9}
 DOUBTFUL = "if the power of ten is for both numbers, put them in brackets"
-POWER_ON_VALUE = "type a shared power of ten as (1.5 +- 0.2)e-3, or give each number a power or unit"
+POWER_ON_VALUE = "type a shared power of ten as (1.5 +- 0.2)e-3, or give both a unit or both a power"
 DOUBTFUL_SHARE = "type a share as a number, as in 1.45 +- 0.03, or use brackets, as in (1 +- 2) %"
 ONLY_DIGITS = "digits alone may be a citation or code, so type a whole number without a mark"
 NO_UNCERTAINTY = "an uncertainty has to be above zero"
