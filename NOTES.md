@@ -16,22 +16,20 @@ None.
 Marks
 - A mark may wrap across lines, and its quantity is then printed on one. It has to close before the next one opens.
 - `\[[` opens no mark, and is printed as it is, with its backslash.
-- A mark that holds nothing but the digits 0 to 9 is flagged, wherever it stands. With anything else in it, even a space, it's read.
 - Of three or more opening brackets, the last two open the mark, as in `[[[5 nm]]]`. The first `]]` closes it.
 
 Reading
 - A comma in a number is flagged. Digits before the point may be in groups of three, as in `12 500`.
 - A typed power of ten is from −999 to 999, so that a short mark can't call for endless zeros. A unit's power is a whole number from −9 to 9, and not 0. There's no limit on digits.
 - If only one of two numbers has a unit, it's for both. If both have one, they may differ only in their prefixes.
-- A power of ten belongs to its own number, unless it follows brackets. If a value has one with digits in front of it and its uncertainty has none, it's flagged unless each has its own unit, even if the value is zero.
+- A power of ten belongs to its own number, unless it follows brackets. One on the value alone is flagged as README.md says, even if the value is zero, as in `0e3 ± 20 W`.
 - A hyphen and one digit right after a unit are a power, as in `cm-1`, unless a unit with a positive power follows, as in `1 ns-2 ns`. If they end the mark below a slash or with a full stop, as in `5 J/cm-2` and `5 cm-1.`, it's flagged.
 - These are flagged, since each could mean two things: `J/kg K`, `5 m W`, `5 mJ min`, `5 -0.1 mm` and a bare `C`.
 - A space multiplies after a %, ppm, ppb or degree that has a power typed on it, so `5 deg2 s` is `5°²·s`.
 - A word in capitals that follows a unit and a space is flagged if its prefix is too large for the house style, as in `50 nm PV` and `35 fs TL`.
 - An uncertainty that's zero, negative or different on each side is flagged.
 - A tolerance in %, ppm or ppb is a share of the value. `50 % ± 2 %` and `50 ± 2 %` are percentage points, and a share of a level in decibels, °C or °F is flagged.
-- `1.45 ± 2 %` is flagged, since it may be a share of a pure number. That's when there are no brackets, the only unit is the second number's %, ppm or ppb, and the first isn't zero and, without its sign, is no larger than the second. They're compared before rounding.
-- `100 ± 2 % cm-1` is flagged too. That's when there are no brackets around the numbers, the first has no unit, and the second's is typed as %, ppm or ppb with no power, a space and another unit. A slash or a `*` joins them even after a space, so `10 ± 2 ppm /K` is read.
+- A slash or a `*` joins a unit on to %, ppm or ppb even after a space. So `10 ± 2 ppm /K` is read, though `10 ± 2 ppm K-1` is flagged.
 - `dBm/nm`, `dBc/Hz` and `dB/Hz` are levels too, but `dB/km` and `°C/W` aren't.
 - `10 ppm/K ± 2 ppm` is flagged, since it may mean 2 ppm/K, and so is a finer ratio, as in `± 500 ppb`. A coarser one is a share, as in `10 ppm/K ± 5 %`.
 

@@ -51,15 +51,15 @@ NOTES.md has the finer rules of the house style.
 
 **A power of ten on the value alone.** An uncertainty is also flagged if its first number has a power of ten with digits in front of it and its second has no power of ten, unless each has its own unit. That too holds for every spelling, inside brackets, and with no unit at all.
 
-| Flagged | If the power is for both | If it's for the value only |
-|-|-|-|
-| `[[1.5e3 +- 20 W]]` | `[[(1.5 +- 20)e3 W]]` | `[[1.5e3 W +- 20 W]]` |
-| `[[1.5e-3 J +- 0.2]]` | `[[(1.5 +- 0.2)e-3 J]]` or `[[1.5(2)e-3 J]]` | `[[1.5e-3 J +- 0.2 J]]` |
-| `[[1.5e3 +- 2]]` | `[[1.5e3 +- 2e3]]` | `[[1.5e3 +- 2e0]]` |
+| Flagged | Type instead |
+|-|-|
+| `[[1.5e-3 +- 0.2 J]]` or `[[1.5e-3 J +- 0.2]]` | `[[(1.5 +- 0.2)e-3 J]]` or `[[1.5(2)e-3 J]]`, if the power is for both |
+| `[[1.5e3 +- 20 W]]` | `[[1.5e3 W +- 20 W]]`, if it's for the value only |
+| `[[1.5e3 +- 2]]` | `[[1.5e3 +- 2e0]]`, if it's for the value only |
 
 `[[1.5e3 W +- 2%]]` and `[[10^3 +- 20 W]]` are read. So is the range `[[1e-3 to 5 J]]`, where the power is for the first end alone.
 
-**A percentage on a pure number.** An uncertainty with no brackets is flagged if its only unit is the second number's %, ppm or ppb, and the first isn't zero and, ignoring its sign, is no larger than the second.
+**A percentage on a pure number.** An uncertainty with no brackets is flagged if its only unit is the second number's %, ppm or ppb, and the first isn't zero and, ignoring its sign, is no larger than the second. They're compared before rounding.
 
 | Flagged | If it's a share of the value | If both are percentages |
 |-|-|-|
@@ -80,7 +80,7 @@ NOTES.md has the finer rules of the house style.
 
 `[[25 deg C]]`, `[[10 ppm K-1]]` and `[[0.5 %/K]]` are read.
 
-**Digits alone.** A mark that holds nothing but the digits 0 to 9 is flagged, so the Markdown link `[[1]](url)` and the code `x[[2]]` stay as typed. Type a whole number without a mark. `[[ 12 ]]`, `[[-5]]` and `[[12.0]]` are read.
+**Digits alone.** A mark that holds nothing but the digits 0 to 9 is flagged wherever it stands, so the Markdown link `[[1]](url)` and the code `x[[2]]` stay as typed. Type a whole number without a mark. `[[ 12 ]]`, `[[-5]]` and `[[12.0]]` are read.
 
 **Some others.**
 
