@@ -1,7 +1,7 @@
 # Notes
 
 ## Open questions about the spec
-None.
+- Should a level in decibels that's typed with two different prefixes be flagged? `-140 dBc/Hz to -110 dBc/kHz` prints its second end as −0.110 dBc/Hz, though a level doesn't scale with its prefix. An arrow refuses that same change. It's left as it was, since a note with no arrows has to print as before, and what's before an arrow is read as a whole mark is.
 
 ## Rules that must always hold
 1. Changing a prefix never changes my value or its significant digits, even for squared units.
@@ -11,6 +11,10 @@ None.
 5. A mark that can't be read stays as I typed it, and I'm told where it is.
 6. Nothing outside the marks changes.
 7. A power of ten that could be meant for one number or for both is never guessed at, however it's typed, and whichever side of the ± it's on.
+8. A quantity that I give a unit, by arrow or by style, is printed in exactly that unit, or else stays as typed and is flagged.
+9. Choosing a unit never changes my value or its significant digits, whichever prefixes change and whatever their powers.
+10. Given the same value and digits, the prefixes that I typed never decide which line of the style covers a quantity, decibel levels aside.
+11. A style never changes which marks are flagged.
 
 ## Other rules
 Marks
@@ -38,7 +42,14 @@ Digits
 - A share of a value drops the zeros that it has beyond the value's last place. So 2 % of `100` is `2`, and 2 % of `100.0` is `2.0`.
 - A value with fewer decimals than its uncertainty gains zeros, as in `5.00 ± 0.02`.
 
-Prefixes
+Choosing a unit
+- A mark is cut at its first `->` or `→`. What's before that is read or flagged as if it were the whole mark. Another dash, as in `–>`, makes no arrow.
+- A chosen unit fits only if its parts are in the same order on each side of the slash, so `mrad mm` doesn't fit `mm mrad`.
+- In a chosen unit, a lone zero that would take a power of ten prints as 0, so `0 m -> mm` is `0 mm`. So limits that start at 0 cover a zero, however it's typed.
+- A style's limits have no brackets, and no unit between them. So `(200-3000) nm` and `200 nm-3000 nm` are refused, and so is a comment at the end of a line.
+- Spaces of any kind around a line of a style are ignored, and so are Windows line ends and a byte-order mark.
+
+Prefixes, where no unit is chosen
 - A typed prefix isn't kept, even for a wavelength, so `1064 nm` becomes `1.064 µm`.
 - Only the first unit above the slash changes its prefix, so `/cm²` and `cm⁻¹` stay. If two numbers each have a unit, the other prefixes are the first's.
 - Of the prefixes that add no zeros, the one that brings the number nearest to the span from 1 to 999 wins, and the smaller one in a tie. Both ends of a range count. Of a value and its uncertainty, the larger counts.
