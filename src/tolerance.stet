@@ -9,8 +9,8 @@ import ./unit { Base, Unit }
 
 // The power of ten that a tolerance's unit stands for, if the tolerance is a share of the value.
 pub fn share_exponent(value_unit: Unit, tolerance_unit: Unit) -> Int? {
-  exponent = try ratio_exponent(try sole_base(tolerance_unit))
-  if value_unit.is_empty() or is_level(value_unit) or may_be_points(value_unit, exponent) {
+  exponent = try ratio_exponent(try tolerance_unit.sole_base())
+  if value_unit.is_empty() or value_unit.is_level() or may_be_points(value_unit, exponent) {
     return none
   }
 
@@ -45,7 +45,7 @@ pub spec fn is_share(part: Number, value: Number, share: Number) -> Bool {
 }
 
 pub fn is_ratio(unit: Unit) -> Bool {
-  sole_base(unit) is some(base) and ratio_exponent(base) is not none
+  unit.sole_base() is some(base) and ratio_exponent(base) is not none
 }
 
 pub fn swamps(tolerance: Number, value: Number) -> Bool {
@@ -108,11 +108,6 @@ fn product(left: [Digit], right: [Digit]) -> List<Digit> {
   digits
 }
 
-fn sole_base(unit: Unit) -> Base? {
-  [factor] = unit.factors else return none
-  if factor.power == 1 { factor.base } else { none }
-}
-
 table ratio_exponent(base: Base) -> Int? {
   :percent => -2
   :ppm     => -6
@@ -120,27 +115,12 @@ table ratio_exponent(base: Base) -> Int? {
   else     => none
 }
 
-// A level doesn't start at zero, so 2 % of one in dBm isn't 2 % of the power. Noise in dBc/Hz or
-// dB/Hz is a level too, but a loss in dB/km and a drift in °C/h aren't.
-fn is_level(unit: Unit) -> Bool {
-  if sole_base(unit) is some(:celsius | :fahrenheit | :decibel) { return true }
-
-  has_hertz = unit.factors.any(factor => factor.base == :hertz)
-  bases_above_slash(unit).any(base => {
-    base is :decibel_milliwatt | :decibel_carrier or (base == :decibel and has_hertz)
-  })
-}
-
 // In "50 % ± 2 %" the tolerance is percentage points, and so it may be in "10 ppm/K ± 2 ppm". Of a
 // compound unit, a coarser ratio can only be a share, as in "10 ppm/K ± 5 %".
 fn may_be_points(value_unit: Unit, tolerance_exponent: Int) -> Bool {
-  if sole_base(value_unit) is some(base) { return ratio_exponent(base) is not none }
+  if value_unit.sole_base() is some(base) { return ratio_exponent(base) is not none }
 
-  bases_above_slash(value_unit).any(base => {
+  value_unit.bases_above_slash().any(base => {
     ratio_exponent(base) is some(exponent) and tolerance_exponent <= exponent
   })
-}
-
-fn bases_above_slash(unit: Unit) -> List<Base> {
-  unit.factors.filter(factor => factor.power > 0).map(factor => factor.base)
 }

@@ -96,3 +96,23 @@ pub fn Unit.is_like(self, other: Unit) -> Bool {
     @factors[at].base == other.factors[at].base and @factors[at].power == other.factors[at].power
   }
 }
+
+// A level doesn't start at zero, so 2 % of one in dBm isn't 2 % of the power. Noise in dBc/Hz or
+// dB/Hz is a level too, but a loss in dB/km and a drift in °C/h aren't.
+pub fn Unit.is_level(self) -> Bool {
+  if @sole_base() is some(:celsius | :fahrenheit | :decibel) { return true }
+
+  has_hertz = @factors.any(factor => factor.base == :hertz)
+  @bases_above_slash().any(base => {
+    base is :decibel_milliwatt | :decibel_carrier or (base == :decibel and has_hertz)
+  })
+}
+
+pub fn Unit.sole_base(self) -> Base? {
+  [factor] = @factors else return none
+  if factor.power == 1 { factor.base } else { none }
+}
+
+pub fn Unit.bases_above_slash(self) -> List<Base> {
+  @factors.filter(factor => factor.power > 0).map(factor => factor.base)
+}
