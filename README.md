@@ -37,6 +37,21 @@ These units take any SI prefix: s, m, g, J, eV, W, Hz, V, A, Ω, F, T, K, N, Pa,
 
 NOTES.md has the finer rules of the house style.
 
+## Choosing the unit
+
+**With an arrow.** End a mark with `->` or `→` and a unit, typed in any way that a mark allows.
+
+| Typed | Printed |
+|-|-|
+| `[[1.064 um -> nm]]` | 1064 nm |
+| `[[12.0 mJ/mm2 -> J/cm2]]` | 1.20 J/cm² |
+| `[[1500 m-1 → cm-1]]` | 15.00 cm⁻¹ |
+| `[[0.5 mJ -> uJ]]` | 5 × 10² µJ |
+
+The unit has to *fit*: it may differ from the quantity's in any of its prefixes, and in nothing else. A level in decibels, such as dBc/Hz or dBm/nm, fits only its own prefixes, but dB/km is no level. The mark is flagged if the unit doesn't fit, the quantity has no unit, or anything but one unit follows the arrow.
+
+Your value and its significant digits don't change. So a number that would need added zeros, or is below 0.0001, takes a power of ten and keeps the unit.
+
 ## Marks that could mean two things
 
 **A power of ten that's typed once.** A range or an uncertainty is flagged if its first number isn't zero and has neither a unit nor a power of ten of its own, and its second has a power of ten. That holds for `e`, `E` and `x 10^`, inside brackets, and with no unit at all. Put the power after brackets, or give the first number its own power or unit.

@@ -96,6 +96,21 @@ test "a mark of digits alone has a flag of its own, which an empty mark doesn't 
   })
 }
 
+test "the flag for an arrow says why its unit can't be used" with scenarios {
+  with_tool(() => {
+    note = "[[800 nm -> THz]]\n[[1.5 -> nm]]\n[[800 nm ->]]\n[[-140 dBc/Hz -> dBc/kHz]]\n"
+    expect run_command("", input: note + "[[1.064 um -> nm]]") == CommandResult {
+      exit_code: 1,
+      stdout: note + "1064\u{a0}nm",
+      stderr: "<stdin>:1:1: [[800 nm -> THz]]: the two units differ by more than their prefixes\n"
+        + "<stdin>:2:1: [[1.5 -> nm]]: the quantity before the arrow has no unit\n"
+        + "<stdin>:3:1: [[800 nm ->]]: expected one unit after the arrow, and nothing else\n"
+        + "<stdin>:4:1: [[-140 dBc/Hz -> dBc/kHz]]: "
+        + "a level in decibels can't change its prefixes\n",
+    }
+  })
+}
+
 test "a flag quotes only the start of a long mark" with scenarios {
   with_tool(() => {
     expect run_command("", input: "[[{"é".repeat(100)}]]").stderr

@@ -21,6 +21,9 @@ pub type Problem =
   | power_on_value_alone
   | doubtful_share
   | bad_uncertainty
+  | no_unit_before_arrow
+  | no_unit_after_arrow
+  | prefix_on_level
   | unexpected(Text)
 
 pub fn Problem.message(self) -> Text {
@@ -47,6 +50,9 @@ pub fn Problem.message(self) -> Text {
     :doubtful_share =>
       "type a share as a number, as in 1.45 +- 0.03, or use brackets, as in (1 +- 2) %"
     :bad_uncertainty => "an uncertainty has to be above zero"
+    :no_unit_before_arrow => "the quantity before the arrow has no unit"
+    :no_unit_after_arrow => "expected one unit after the arrow, and nothing else"
+    :prefix_on_level => "a level in decibels can't change its prefixes"
     :unexpected(text) => "didn't expect \"{text}\""
   }
 }

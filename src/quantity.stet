@@ -25,6 +25,14 @@ pub fn Quantity.with_prefix(self, prefix: Prefix) -> Quantity {
 
   var unit = @unit
   unit.factors[0].prefix = prefix
+  @with_unit(unit)
+}
+
+// The same quantity, in a unit that differs from its own in prefixes alone.
+pub fn Quantity.with_unit(self, take unit: Unit) -> Quantity {
+  proved require has_same_bases(unit, @unit)
+  claim result.unit == old unit and is_same_quantity(result, self)
+
   Quantity { amount: @amount.shifted(@unit.scale() - unit.scale()), unit }
 }
 

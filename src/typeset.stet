@@ -1,21 +1,52 @@
 // The whole path of one quantity, from how it's typed to how it's printed.
+import ./arrow
 import ./prefix_choice
 import ./printed
 import ./quantity { Quantity, is_same_quantity }
 import ./reader
 import ./style
+import ./unit { Unit }
+import ./unit_choice { has_same_digits, is_fit }
 
 pub fn typeset(typed: Str) -> Text {
-  // Whatever is read is printed, with the same values and significant digits.
-  claim if reader.read(typed) returns quantity {
-    succeeds and any shown: Quantity {
-      is_same_quantity(shown, quantity)
-        and prefix_choice.keeps_other_prefixes(shown.unit, quantity.unit)
-        and printed.shows(result.bytes, shown)
+  spec parts = arrow.cut(typed)
+
+  // What's before an arrow is flagged as if it were the whole mark.
+  claim if reader.read(parts.0) fails problem { fails problem }
+
+  // With no arrow, whatever is read is printed, with the same values and significant digits.
+  claim if parts.1 is none and reader.read(typed) returns quantity {
+    succeeds and shows_in_house_unit(result.bytes, quantity)
+  }
+
+  // With one, it's printed in just that unit if that fits, and is flagged if not.
+  claim if parts.1 is some(after) and arrow.unit_after(after) fails _ { fails }
+  claim if parts.1 is some(after) and reader.read(parts.0) returns quantity {
+    if arrow.unit_after(after) returns chosen {
+      succeeds == (quantity.unit.factors.size > 0 and is_fit(chosen, quantity.unit))
+        and if succeeds { shows_in(result.bytes, quantity, chosen) }
     }
   }
 
-  claim if reader.read(typed) fails problem { fails problem }
+  (before_arrow, after_arrow) = arrow.cut(typed)
+  quantity = reader.read(before_arrow)
+  if after_arrow is some(after) {
+    return style.write(unit_choice.by_arrow(quantity, arrow.unit_after(after)))
+  }
 
-  style.write(prefix_choice.with_best_prefix(reader.read(typed)))
+  style.write(prefix_choice.with_best_prefix(quantity))
+}
+
+spec fn shows_in_house_unit(text: [u8], quantity: Quantity) -> Bool {
+  any shown: Quantity {
+    is_same_quantity(shown, quantity)
+      and prefix_choice.keeps_other_prefixes(shown.unit, quantity.unit)
+      and printed.shows(text, shown)
+  }
+}
+
+spec fn shows_in(text: [u8], quantity: Quantity, chosen: Unit) -> Bool {
+  any shown: Quantity {
+    shown.unit == chosen and has_same_digits(shown, quantity) and printed.shows(text, shown)
+  }
 }

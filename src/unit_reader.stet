@@ -24,6 +24,14 @@ pub fn read_unit(edit input: Scanner) -> Unit {
   Unit(factors)
 }
 
+// Returns none unless the text is one unit and nothing else.
+pub fn read_lone_unit(text: Str) -> Unit? {
+  spaced = " " + text.trim()  // As it would be after a number, which "1/cm" needs.
+  var input = scan.new(spaced)
+  unit = read_unit(edit input)
+  if unit.is_empty() or not input.is_at_end() { none } else { unit }
+}
+
 // Unlike `eat_token`, this leaves the spaces if the token isn't there.
 pub fn eat_after_spaces(edit input: Scanner, token: Str) -> Bool {
   input.rest.trim_start().starts_with(token) and input.eat_token(token)
