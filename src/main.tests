@@ -128,6 +128,33 @@ test "a note that can't be read prints nothing" with scenarios {
   })
 }
 
+test "a style chooses units for a note, from a file or from standard input" with scenarios {
+  with_tool(() => {
+    write_file("house.txt", "fs\n")
+    expect run_command(each("--style house.txt note", "note --style house.txt"))
+      == CommandResult { stdout: "A 1500\u{a0}fs pulse.\n" }
+    expect run_command("--style house.txt", input: "[[0.250 ps]]")
+      == CommandResult { stdout: "250\u{a0}fs" }
+  })
+}
+
+test "a style that can't be read prints nothing" with scenarios {
+  with_tool(() => {
+    expect run_command("--style missing.txt note") == CommandResult {
+      exit_code: 2,
+      stderr: "measures: \"missing.txt\": no such file or folder\n",
+    }
+
+    write_file("latin1", concat([[0xb5], "m"]))
+    expect run_command("--style latin1 note")
+      == CommandResult { exit_code: 2, stderr: "measures: \"latin1\": it isn't UTF-8 text\n" }
+
+    write_file("house.txt", "mm\nfurlongs\nleagues\n")
+    expect run_command("--style ./house.txt note")
+      == CommandResult { exit_code: 2, stderr: "./house.txt:2: unknown unit \"furlongs\"\n" }
+  })
+}
+
 test "a reader that goes away ends the tool with 141" with scenarios {
   with_tool(() => {
     process = start_command("note")

@@ -2,6 +2,7 @@
 import ./marks
 import ./problem { Problem }
 import ./typeset { typeset }
+import ./unit_choice { Rule }
 
 // Lines and columns count from 1, and a column is a character.
 pub data Position { line: Int = 1, column: Int = 1 }
@@ -11,12 +12,13 @@ pub data Typeset { text: Text, flags: List<Flag> }
 // What a piece of the note is printed as.
 type Outcome { text: Text, problem: Problem? = none }
 
-pub fn typeset_note(note: Str) -> Typeset {
-  claim result.text.bytes == marks.split(note).flat_map(piece => rewrite(piece).text.bytes)
-  claim result.flags.size == marks.split(note).count(piece => rewrite(piece).problem is not none)
+pub fn typeset_note(note: Str, rules: [Rule] = []) -> Typeset {
+  claim result.text.bytes == marks.split(note).flat_map(piece => rewrite(piece, rules).text.bytes)
+  claim result.flags.size
+    == marks.split(note).count(piece => rewrite(piece, rules).problem is not none)
   spec pieces = marks.split(note)
   claim every at, piece in pieces {
-    if rewrite(piece).problem is some(problem) {
+    if rewrite(piece, rules).problem is some(problem) {
       any flag in result.flags { is_flag_for(flag, typed_text(pieces[..at]), piece, problem) }
     }
   }
@@ -25,14 +27,14 @@ pub fn typeset_note(note: Str) -> Typeset {
   for done, piece in marks.split(note) {
     invariant is_at_end_of(position, typed_text(pieces[..done]))
     invariant every at, earlier in pieces[..done] {
-      if rewrite(earlier).problem is some(problem) {
+      if rewrite(earlier, rules).problem is some(problem) {
         any flag in flags {
           is_flag_for(flag, typed_text(pieces[..at]), earlier, problem)
         }
       }
     }
 
-    outcome = rewrite(piece)
+    outcome = rewrite(piece, rules)
     text.add(outcome.text)
     if outcome.problem is some(problem) {
       flags.push(Flag { position, mark: piece.typed, problem })
@@ -45,15 +47,15 @@ pub fn typeset_note(note: Str) -> Typeset {
   Typeset { text, flags }
 }
 
-fn rewrite(piece: marks.Piece) -> Outcome {
+fn rewrite(piece: marks.Piece, rules: [Rule]) -> Outcome {
   claim if not piece.is_mark { result.text == piece.typed and result.problem is none }
   claim if piece.is_mark {
-    (result.problem is not none) == (typeset_mark(piece.typed) fails _)
+    (result.problem is not none) == (typeset_mark(piece.typed, rules) fails _)
   }
 
   claim if piece.is_mark and marks.contents(piece.typed) is some(typed) {
-    (if typeset(typed) returns text { result.text == text and result.problem is none })
-      and (if typeset(typed) fails problem { result.problem == problem })
+    (if typeset(typed, rules) returns text { result.text == text and result.problem is none })
+      and (if typeset(typed, rules) fails problem { result.problem == problem })
   }
 
   claim if piece.is_mark and marks.contents(piece.typed) is none {
@@ -68,12 +70,15 @@ fn rewrite(piece: marks.Piece) -> Outcome {
   }
 
   if not piece.is_mark { return Outcome { text: piece.typed } }
-  text = typeset_mark(piece.typed) catch problem { return Outcome { text: piece.typed, problem } }
+  text = typeset_mark(piece.typed, rules) catch problem {
+    return Outcome { text: piece.typed, problem }
+  }
+
   Outcome { text }
 }
 
-fn typeset_mark(mark: Str) -> Text {
-  typeset(marks.contents(mark) else fail Problem.unclosed_mark)
+fn typeset_mark(mark: Str, rules: [Rule]) -> Text {
+  typeset(marks.contents(mark) else fail Problem.unclosed_mark, rules)
 }
 
 fn Position.advance(edit self, passed: Str) {

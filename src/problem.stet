@@ -1,4 +1,4 @@
-// Why a mark couldn't be read.
+// Why a mark, or a line of a style file, couldn't be read.
 
 pub type Problem =
   | unclosed_mark
@@ -24,6 +24,7 @@ pub type Problem =
   | no_unit_before_arrow
   | no_unit_after_arrow
   | prefix_on_level
+  | no_rule
   | unexpected(Text)
 
 pub fn Problem.message(self) -> Text {
@@ -53,6 +54,7 @@ pub fn Problem.message(self) -> Text {
     :no_unit_before_arrow => "the quantity before the arrow has no unit"
     :no_unit_after_arrow => "expected one unit after the arrow, and nothing else"
     :prefix_on_level => "a level in decibels can't change its prefixes"
+    :no_rule => "expected one unit, and nothing else"
     :unexpected(text) => "didn't expect \"{text}\""
   }
 }

@@ -6,17 +6,23 @@ import ./quantity { Quantity, is_same_quantity }
 import ./reader
 import ./style
 import ./unit { Unit }
-import ./unit_choice { has_same_digits, is_fit }
+import ./unit_choice { Rule, first_covering, has_same_digits, is_fit }
 
-pub fn typeset(typed: Str) -> Text {
+pub fn typeset(typed: Str, rules: [Rule] = []) -> Text {
   spec parts = arrow.cut(typed)
 
   // What's before an arrow is flagged as if it were the whole mark.
   claim if reader.read(parts.0) fails problem { fails problem }
 
-  // With no arrow, whatever is read is printed, with the same values and significant digits.
+  // With no arrow, whatever is read is printed, with the same values and significant digits. The
+  // first rule that covers it chooses its unit.
   claim if parts.1 is none and reader.read(typed) returns quantity {
-    succeeds and shows_in_house_unit(result.bytes, quantity)
+    succeeds
+      and if first_covering(rules, quantity) is some(at) {
+        shows_in(result.bytes, quantity, rules[at].unit)
+      } else {
+        shows_in_house_unit(result.bytes, quantity)
+      }
   }
 
   // With one, it's printed in just that unit if that fits, and is flagged if not.
@@ -34,7 +40,7 @@ pub fn typeset(typed: Str) -> Text {
     return style.write(unit_choice.by_arrow(quantity, arrow.unit_after(after)))
   }
 
-  style.write(prefix_choice.with_best_prefix(quantity))
+  style.write(unit_choice.by_style(quantity, rules) else prefix_choice.with_best_prefix(quantity))
 }
 
 spec fn shows_in_house_unit(text: [u8], quantity: Quantity) -> Bool {

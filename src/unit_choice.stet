@@ -5,6 +5,9 @@ import ./problem { Problem }
 import ./quantity { Quantity, has_same_bases, is_same_quantity }
 import ./unit { Unit }
 
+// One line of a style file.
+pub data Rule { unit: Unit }
+
 pub fn by_arrow(quantity: Quantity, chosen: Unit) -> Quantity {
   claim succeeds == (quantity.unit.factors.size > 0 and is_fit(chosen, quantity.unit))
   claim if succeeds { result.unit == chosen and has_same_digits(result, quantity) }
@@ -12,6 +15,23 @@ pub fn by_arrow(quantity: Quantity, chosen: Unit) -> Quantity {
   if quantity.unit.is_empty() { fail Problem.no_unit_before_arrow }
   if misfit(chosen, quantity.unit) is some(problem) { fail problem }
   in_unit(quantity, chosen)
+}
+
+// Returns none if no rule covers the quantity.
+pub fn by_style(quantity: Quantity, rules: [Rule]) -> Quantity? {
+  claim (result is none) == (first_covering(rules, quantity) is none)
+  claim if result is some(shown) and first_covering(rules, quantity) is some(at) {
+    shown.unit == rules[at].unit and has_same_digits(shown, quantity)
+  }
+
+  rule = try rules.first_where(rule => rule.covers(quantity))
+  in_unit(quantity, rule.unit)
+}
+
+fn Rule.covers(self, quantity: Quantity) -> Bool {
+  claim result == is_covered(quantity, self)
+
+  misfit(@unit, quantity.unit) is none
 }
 
 // Why the chosen unit doesn't fit, if it doesn't.
@@ -35,6 +55,12 @@ fn in_unit(quantity: Quantity, chosen: Unit) -> Quantity {
 
   converted
 }
+
+pub spec fn first_covering(rules: [Rule], quantity: Quantity) -> Int? {
+  rules.find_where(rule => is_covered(quantity, rule))
+}
+
+spec fn is_covered(quantity: Quantity, rule: Rule) -> Bool { is_fit(rule.unit, quantity.unit) }
 
 pub spec fn is_fit(chosen: Unit, typed: Unit) -> Bool {
   if typed.is_level() { chosen == typed } else { has_same_bases(chosen, typed) }
