@@ -1,10 +1,7 @@
 // Turns a tolerance such as "100 mJ ± 2 %" into an uncertainty in the value's own unit.
-import ./digit_values {
-  first_difference_decides, longer_is_larger, powers_multiply, ten_to, whole, whole_from_the_front,
-  whole_with_digit,
-}
-import ./number { Digit, Digits, Number }
-import ./rounding { round_to }
+import ./comparison
+import ./digit_values { powers_multiply, ten_to, whole, whole_from_the_front, whole_with_digit }
+import ./number { Digit, Number }
 import ./unit { Base, Unit }
 
 // The power of ten that a tolerance's unit stands for, if the tolerance is a share of the value.
@@ -51,26 +48,13 @@ pub fn is_ratio(unit: Unit) -> Bool {
 pub fn swamps(tolerance: Number, value: Number) -> Bool {
   claim result == is_no_larger(value, tolerance)
 
-  place = min(value.place, tolerance.place)  // At the finer place, neither loses a digit.
-  not tolerance.is_negative
-    and is_at_most(round_to(value, place).digits, round_to(tolerance, place).digits)
-}
-
-fn is_at_most(left: Digits, right: Digits) -> Bool {
-  claim result == (whole(left) <= whole(right))
-
-  proof longer_is_larger(left, right)
-  proof longer_is_larger(right, left)
-  proof first_difference_decides(left, right)
-  if left.size == right.size { left <= right } else { left.size < right.size }
+  not tolerance.is_negative and comparison.is_at_most(value, tolerance)
 }
 
 // Without its sign, the value is at most the tolerance.
 pub spec fn is_no_larger(value: Number, tolerance: Number) -> Bool {
-  place = min(value.place, tolerance.place)
   not tolerance.is_negative
-    and whole(value.digits) * ten_to(value.place - place)
-      <= whole(tolerance.digits) * ten_to(tolerance.place - place)
+    and comparison.is_worth_at_most(value.digits, value.place, tolerance.digits, tolerance.place)
 }
 
 // Long multiplication.
