@@ -13,7 +13,7 @@ Build it with `stet release -o out/measures`, and then:
     Up to [[1,500 W]].
     <stdin>:1:7: [[1,500 W]]: a comma could be a decimal point or a thousands separator
 
-It exits with 0 if every mark was read, 1 if any was flagged, 2 if the note or the command line couldn't be read, and 3 if the output couldn't be written.
+It exits with 0 if every mark was read, 1 if any was flagged, 2 if the note, the style or the command line couldn't be read, and 3 if the output couldn't be written.
 
 ## What a mark can hold
 
@@ -51,6 +51,37 @@ NOTES.md has the finer rules of the house style.
 The unit has to *fit*: it may differ from the quantity's in any of its prefixes, and in nothing else. A level in decibels, such as dBc/Hz or dBm/nm, fits only its own prefixes, but dB/km is no level. The mark is flagged if the unit doesn't fit, the quantity has no unit, or anything but one unit follows the arrow.
 
 Your value and its significant digits don't change. So a number that would need added zeros, or is below 0.0001, takes a power of ten and keeps the unit.
+
+**With a style file.** `out/measures --style house.txt note.txt` chooses units for a whole note. A laser company's house.txt might be:
+
+    # Wavelengths
+    200-3000 nm
+
+    # Intensities
+    1 to 999 GW/cm2
+    W/cm2
+
+    # Fluence, vacuum and cross-sections
+    J/cm2
+    mbar
+    cm2
+
+| Typed | With that style | With none |
+|-|-|-|
+| `[[1.030 um]]` | 1030 nm | 1.030 µm |
+| `[[1.55 um]]` | 1.55 µm | 1.55 µm |
+| `[[5e9 W/cm2]]` | 5 GW/cm² | 5 GW/cm² |
+| `[[1e14 W/cm2]]` | 1 × 10¹⁴ W/cm² | 0.1 PW/cm² |
+| `[[1e-6 mbar]]` | 1 × 10⁻⁶ mbar | 1 × 10⁻⁹ bar |
+| `[[2.8e-19 cm2]]` | 2.8 × 10⁻¹⁹ cm² | 28 pm² |
+
+The file is UTF-8. Blank lines and lines that start with `#` are ignored, and every other line is one of these:
+- **A unit.** It covers every quantity that it fits.
+- **Limits and then one unit.** The limits are two numbers with no sign or power of ten, the smaller first, joined as a range is. The line covers a quantity that it fits, that lies within the limits, and that would print in that unit with no power of ten. That's why `1.55 um` isn't covered above, though `1.550 um` is.
+
+The limits are inclusive, and a quantity's sign is ignored. Both ends of a range have to lie within them. With an uncertainty, only the value counts, after rounding.
+
+The first line that covers a quantity chooses its unit, and an arrow outranks the style. If no line covers it, the command picks the prefix. If the style can't be read, or has a line of any other form, nothing is printed, and the first such line is reported as `house.txt:4:` and the reason.
 
 ## Marks that could mean two things
 

@@ -10,7 +10,7 @@ import ./unit_choice { Rule }
 
 // Typesets the quantities that are marked in a note, such as [[1500 fs]].
 data Options {
-  style: cli.File?,       // a file that chooses units, with a line such as W/cm2 for each
+  style: cli.File?,       // a file that chooses units, in lines such as W/cm2 or 200-3000 nm
   file: cli.FileOrDash?,  // the note, in UTF-8 (default: standard input)
 }
 

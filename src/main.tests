@@ -138,6 +138,60 @@ test "a style chooses units for a note, from a file or from standard input" with
   })
 }
 
+test "a laser company's style" with scenarios {
+  with_tool(() => {
+    write_file(
+      "house.txt",
+      "# Wavelengths\n200-3000 nm\n\n# Intensities\n1 to 999 GW/cm2\nW/cm2\nJ/cm2\nmbar\n",
+    )
+    write_file(
+      "note.txt",
+      """
+        Pump at [[976 nm]], seed at [[1.030 um]], signal at [[1.55 um]], mirror [[25.4 mm]].
+        From [[5e9 W/cm2]] up to [[0.1 PW/cm2]], at [[120 mJ/cm2]] and [[1e-9 bar]].
+        Pulses of [[1500 fs]] at [[1030 nm -> um]].
+        """,
+    )
+
+    run = run_command("--style house.txt note.txt")
+    expect (run.exit_code, run.stderr) == (0, "")
+    expect run.stdout.replace("\u{a0}", " ") == """
+      Pump at 976 nm, seed at 1030 nm, signal at 1.55 µm, mirror 25.4 mm.
+      From 5 GW/cm² up to 1 × 10¹⁴ W/cm², at 0.120 J/cm² and 1 × 10⁻⁶ mbar.
+      Pulses of 1.500 ps at 1.030 µm.
+      """
+  })
+}
+
+test "a mark is still flagged under a style" with scenarios {
+  with_tool(() => {
+    write_file("house.txt", "\u{feff}  200-3000 nm \r\n  # noise\r\ndBc/kHz\r\n")
+    expect run_command("--style house.txt", input: "[[3.000e-6 m]]\n[[1,064 nm]]")
+      == CommandResult {
+        exit_code: 1,
+        stdout: "3000\u{a0}nm\n[[1,064 nm]]",
+        stderr: "<stdin>:2:1: [[1,064 nm]]: a comma could be a decimal point or a thousands separator\n",
+      }
+  })
+}
+
+test "a style's bad limits are reported with their line and the reason" with scenarios {
+  with_tool(() => {
+    (style, report) = each(
+      (
+        "# Lengths\nmm\n\n3000-200 nm\nfurlongs\n",
+        "4: the first limit has to be smaller than the second",
+      ),
+      ("200-3000 nm\n1e12-1e22 W/cm2\n", "2: a limit can't have a sign or a power of ten"),
+      ("200 nm", "1: expected one unit, or two limits and then one unit, as in 200-3000 nm"),
+    )
+
+    write_file("house.txt", style)
+    expect run_command("--style house.txt", input: "At [[800 nm]].\n")
+      == CommandResult { exit_code: 2, stderr: "house.txt:{report}\n" }
+  })
+}
+
 test "a style that can't be read prints nothing" with scenarios {
   with_tool(() => {
     expect run_command("--style missing.txt note") == CommandResult {

@@ -58,8 +58,10 @@ pub spec fn is_same_number(a: Number, a_unit: Unit, b: Number, b_unit: Unit) -> 
     and unprefixed_place(a, a_unit) == unprefixed_place(b, b_unit)
 }
 
-spec fn unprefixed_place(number: Number, unit: Unit) -> Int {
-  number.place + unit.factors.sum(factor => factor.prefix.exponent * factor.power)
+spec fn unprefixed_place(number: Number, unit: Unit) -> Int { number.place + scale_of(unit) }
+
+pub spec fn scale_of(unit: Unit) -> Int {
+  unit.factors.sum(factor => factor.prefix.exponent * factor.power)
 }
 
 pub spec fn has_same_bases(a: Unit, b: Unit) -> Bool {

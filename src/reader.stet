@@ -212,7 +212,7 @@ fn notation_of(typed: Str) -> Notation {
   }
 }
 
-fn eat_range_sign(edit input: Scanner) -> Bool {
+pub fn eat_range_sign(edit input: Scanner) -> Bool {
   // The hyphen in "5 -0.1 mm" looks like a minus, and may be a tolerance on one side.
   rest = input.rest.trim_start()
   is_minus = input.rest.starts_with(" ") and rest.starts_with("-") and not rest.starts_with("- ")

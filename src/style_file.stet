@@ -1,7 +1,12 @@
 // Reads a style file, whose lines choose units for a whole note.
+import scan { Scanner }
+import ./comparison
+import ./number { Number }
+import ./number_reader { read_number }
 import ./problem { Problem }
+import ./reader { eat_range_sign }
 import ./spelling
-import ./unit_choice { Rule }
+import ./unit_choice { Limits, Rule }
 import ./unit_reader { read_lone_unit }
 
 // Lines count from 1.
@@ -22,5 +27,31 @@ pub fn read(text: Str) -> List<Rule> {
 }
 
 fn read_rule(typed: Str) -> Rule {
-  Rule { unit: read_lone_unit(typed) else fail Problem.no_rule }
+  var input = scan.new(typed)
+  limits = if starts_limits(typed) { read_limits(edit input) } else { none }
+  Rule { limits, unit: read_lone_unit(input.rest) else fail Problem.no_rule }
+}
+
+// The 1 of "1/cm" is part of the unit.
+fn starts_limits(typed: Str) -> Bool {
+  typed.get(0) is some('0'..='9' | '.' | '+' | '-') and not typed.starts_with("1/")
+}
+
+fn read_limits(edit input: Scanner) -> Limits {
+  low = read_limit(edit input)
+  if not eat_range_sign(edit input) { fail Problem.no_rule }
+  high = read_limit(edit input)
+  if comparison.is_at_most(high, low) { fail Problem.limits_out_of_order }
+
+  Limits { low, high }
+}
+
+fn read_limit(edit input: Scanner) -> Number {
+  _ = input.skip_to_token()
+  start = input.offset()
+  limit = read_number(edit input)
+  is_plain = input.text_since(start).bytes.all(byte => byte is '0'..='9' | '.' | ' ')
+  if not is_plain { fail Problem.limit_not_plain }
+
+  limit
 }

@@ -19,3 +19,36 @@ test "the first line of any other form is refused" {
     problem: :no_rule,
   }
 }
+
+test "limits are joined as a range is in a mark" {
+  typed =
+    each("200 - 3000nm", "200–3000 nm", "200 to 3 000 nanometres", "200..3000 nm", "200…3000 nm")
+  expect read(typed) == read("200-3000 nm")
+  expect read(".5-2 1/cm") == read("0.5 to 2 cm-1")
+  expect read("1-2eV") == read("1 to 2 eV")
+}
+
+fn problem_with(line: Str) -> Problem? {
+  _ = read(line) catch bad { return bad.problem }
+  none
+}
+
+test "a limit has no sign or power of ten" {
+  signed = ["-5-5 V", "+1-5 V", "1 to +5 V", "−0 to 5 V", "1--5 V"]
+  for line in signed[..] + ["1e12-1e22 W/cm2", "1-5E0 V", "1 to 10^3 V", "1 to 5 × 10³ V"] {
+    expect (line, problem_with(line)) == (line, :limit_not_plain)
+  }
+}
+
+test "the first limit is smaller than the second" {
+  expect problem_with(each("3000-200 nm", "2-2.0 nm", "0-0 nm")) == :limits_out_of_order
+  expect problem_with(each("0-0.001 nm", "9-10 nm", "2-2.000000000000000000001 nm")) is none
+}
+
+test "there are two limits, and then one unit" {
+  line =
+    each("200 nm", "200-3000", "200 nm-3000 nm", "(200-3000) nm", "1-2-3 m", "1 -2 m", "1 ± 2 m")
+  expect problem_with(line) == :no_rule
+  expect problem_with("200- nm") == :no_number
+  expect problem_with("200-3,000 nm") == :comma
+}

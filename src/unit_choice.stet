@@ -1,12 +1,16 @@
 // Puts a quantity in the unit that its author chose.
+import ./comparison { is_at_most, is_worth_at_most }
 import ./number { Number }
-import ./prefix_choice { is_plain_number }
+import ./prefix_choice { is_plain, is_plain_number }
 import ./problem { Problem }
-import ./quantity { Quantity, has_same_bases, is_same_quantity }
+import ./quantity { Amount, Quantity, has_same_bases, is_same_quantity, scale_of }
 import ./unit { Unit }
 
 // One line of a style file.
-pub data Rule { unit: Unit }
+pub data Rule { limits: Limits?, unit: Unit }
+
+// They're inclusive, and in the rule's unit.
+pub data Limits { low: Number, high: Number }
 
 pub fn by_arrow(quantity: Quantity, chosen: Unit) -> Quantity {
   claim succeeds == (quantity.unit.factors.size > 0 and is_fit(chosen, quantity.unit))
@@ -31,8 +35,26 @@ pub fn by_style(quantity: Quantity, rules: [Rule]) -> Quantity? {
 fn Rule.covers(self, quantity: Quantity) -> Bool {
   claim result == is_covered(quantity, self)
 
-  misfit(@unit, quantity.unit) is none
+  if misfit(@unit, quantity.unit) is not none { return false }
+  limits = @limits else return true
+  limits.cover(quantity.with_unit(@unit).amount)
 }
+
+// Whether it's within the limits, and would be written with no power of ten.
+fn Limits.cover(self, amount: Amount) -> Bool {
+  match amount {
+    :single(value) => @contain(value) and needs_no_power(value)
+    :range(from, to) => [from, to].all(end => @contain(end) and needs_no_power(end))
+    :uncertain(measurement) => @contain(measurement.value) and is_plain(amount)
+  }
+}
+
+fn Limits.contain(self, number: Number) -> Bool {
+  is_at_most(@low, number) and is_at_most(number, @high)
+}
+
+// A zero never takes one in a chosen unit. Otherwise "0 mm" could be covered where "0 m" isn't.
+fn needs_no_power(number: Number) -> Bool { number.is_zero() or is_plain_number(number) }
 
 // Why the chosen unit doesn't fit, if it doesn't.
 fn misfit(chosen: Unit, typed: Unit) -> Problem? {
@@ -60,7 +82,36 @@ pub spec fn first_covering(rules: [Rule], quantity: Quantity) -> Int? {
   rules.find_where(rule => is_covered(quantity, rule))
 }
 
-spec fn is_covered(quantity: Quantity, rule: Rule) -> Bool { is_fit(rule.unit, quantity.unit) }
+spec fn is_covered(quantity: Quantity, rule: Rule) -> Bool {
+  if not is_fit(rule.unit, quantity.unit) { return false }
+  limits = rule.limits else return true
+
+  shift = scale_of(quantity.unit) - scale_of(rule.unit)
+  match quantity.amount {
+    :single(value) => is_number_covered(value, shift, limits)
+    :range(from, to) =>
+      is_number_covered(from, shift, limits) and is_number_covered(to, shift, limits)
+    :uncertain(measurement) => {
+      value = measurement.value
+      width = max(value.digits.size, measurement.uncertainty.digits.size)
+      lies_within(value, shift, limits) and has_no_power(width, value.place + shift)
+    }
+  }
+}
+
+// The rule's unit moves the number's last digit up by `shift` places.
+spec fn is_number_covered(number: Number, shift: Int, limits: Limits) -> Bool {
+  lies_within(number, shift, limits)
+    and (number.digits.size == 0 or has_no_power(number.digits.size, number.place + shift))
+}
+
+spec fn lies_within(number: Number, shift: Int, limits: Limits) -> Bool {
+  is_worth_at_most(limits.low.digits, limits.low.place, number.digits, number.place + shift)
+    and is_worth_at_most(number.digits, number.place + shift, limits.high.digits, limits.high.place)
+}
+
+// So many digits that end at this place need no added zeros, and come to at least 0.0001.
+spec fn has_no_power(width: Int, place: Int) -> Bool { place <= 0 and place + width - 1 >= -4 }
 
 pub spec fn is_fit(chosen: Unit, typed: Unit) -> Bool {
   if typed.is_level() { chosen == typed } else { has_same_bases(chosen, typed) }
