@@ -32,6 +32,10 @@ fn main() -> u8 {
   claim after io.Reader.read_all returned bytes { not is_utf8(bytes) or typeset_note called }
 
   // It's typeset by the style that was read. If that can't be read, nothing is printed.
+  claim every cli.read<Options> returned options {
+    (options.style is not none) == (read_style called)
+  }
+
   claim before typeset_note(_, rules) {
     (last read_style returned found and found == rules)
       or (read_style never called and rules.size == 0)

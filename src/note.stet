@@ -25,6 +25,8 @@ pub fn typeset_note(note: Str, rules: [Rule] = []) -> Typeset {
 
   var text = "", flags = List<Flag>(), position = Position {}
   for done, piece in marks.split(note) {
+    invariant flags.size
+      == pieces[..done].count(earlier => rewrite(earlier, rules).problem is not none)
     invariant is_at_end_of(position, typed_text(pieces[..done]))
     invariant every at, earlier in pieces[..done] {
       if rewrite(earlier, rules).problem is some(problem) {

@@ -56,3 +56,7 @@ spec fn shows_in(text: [u8], quantity: Quantity, chosen: Unit) -> Bool {
     shown.unit == chosen and has_same_digits(shown, quantity) and printed.shows(text, shown)
   }
 }
+
+pub proof fn a_style_changes_no_flag(typed: Str, one: [Rule], other: [Rule]) {
+  claim if typeset(typed, one) returns _ { not (typeset(typed, other) fails _) }
+}

@@ -3,7 +3,7 @@ import ./comparison { is_at_most, is_worth_at_most }
 import ./number { Number }
 import ./prefix_choice { is_plain, is_plain_number }
 import ./problem { Problem }
-import ./quantity { Amount, Quantity, has_same_bases, is_same_quantity, scale_of }
+import ./quantity { Amount, Quantity, has_same_bases, is_same_number, is_same_quantity, scale_of }
 import ./unit { Unit }
 
 // One line of a style file.
@@ -124,4 +124,26 @@ pub spec fn has_same_digits(a: Quantity, b: Quantity) -> Bool {
 
 spec fn is_lone_zero(quantity: Quantity) -> Bool {
   quantity.amount is :single(value) and value.digits.size == 0
+}
+
+// Given the same value and digits, the typed prefixes never decide which rule covers a quantity.
+pub proof fn prefixes_never_decide(rules: [Rule], a: Quantity, b: Quantity) {
+  require has_same_bases(a.unit, b.unit) and are_typed_alike(a, b)
+  claim a.unit.is_level()
+    or b.unit.is_level()
+    or first_covering(rules, a) == first_covering(rules, b)
+}
+
+// Their numbers have the same values and digits. A zero has no digits, wherever it ends.
+spec fn are_typed_alike(a: Quantity, b: Quantity) -> Bool {
+  match (a.amount, b.amount) {
+    (:single(x), :single(y)) => is_alike(x, a.unit, y, b.unit)
+    (:range(x_from, x_to), :range(y_from, y_to)) =>
+      is_alike(x_from, a.unit, y_from, b.unit) and is_alike(x_to, a.unit, y_to, b.unit)
+    else => is_same_quantity(a, b)
+  }
+}
+
+spec fn is_alike(a: Number, a_unit: Unit, b: Number, b_unit: Unit) -> Bool {
+  is_same_number(a, a_unit, b, b_unit) or (a.digits.size == 0 and b.digits.size == 0)
 }
