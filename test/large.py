@@ -2,14 +2,16 @@
 """Runs the built program on notes far larger than any real one. A quadratic step would time out."""
 import os
 import subprocess
+import tempfile
 
 MILLION = 1_000_000
 
 
-def check(note, expected, flags=0):
-    run = subprocess.run(
-        [os.environ["PROGRAM"]], input=note.encode(), capture_output=True, timeout=60
-    )
+def check(note, expected, flags=0, style=None):
+    with tempfile.NamedTemporaryFile("w", encoding="utf-8") as file:
+        print(style or "", file=file, flush=True)
+        command = [os.environ["PROGRAM"], *(["--style", file.name] if style else [])]
+        run = subprocess.run(command, input=note.encode(), capture_output=True, timeout=60)
     assert run.returncode == (1 if flags else 0), (note[:40], run.returncode, run.stderr[-300:])
     assert run.stdout.decode().replace("\u00a0", " ") == expected, note[:40]
     assert run.stderr.count(b"\n") == flags, note[:40]
@@ -29,3 +31,13 @@ for flagged in [f"[[1 ± 1.{'0' * MILLION} %]]", f"[[{'7' * MILLION}]]"]:
     check(flagged, flagged, flags=1)
 check(f"[[1{' ' * MILLION}J{'*s' * 100_000}]]", f"1 J{'·s' * 100_000}")
 check("[[1e999 ± 1e-999]]", f"1{'0' * 999}.{'0' * 999} ± 0.{'0' * 998}1")
+
+check("[[1.064 um -> nm]]\n" * 100_000, "1064 nm\n" * 100_000)
+check(f"[[1.064{'7' * MILLION} um ->{' ' * MILLION}nm]]", f"1064.{'7' * MILLION} nm")
+check(f"[[1 J{'*s' * 100_000} -> J{'*ms' * 100_000}]]", f"1 × 10³⁰⁰⁰⁰⁰ J{'·ms' * 100_000}")
+check(f"[[1 m{' -> m' * MILLION}]]", f"[[1 m{' -> m' * MILLION}]]", flags=1)
+
+many_lines = "".join(f"{low}-{low + 1} nm\n" for low in range(100_000))
+check("[[99.999 um]]", "99999 nm", style=many_lines)
+check("[[1.030 um]]\n" * 100_000, "1030 nm\n" * 100_000, style="1-2 nm\n" * 20 + "200-3000 nm")
+check(f"[[3.{'0' * MILLION}1 um]]", f"3.{'0' * MILLION}1 µm", style=f"200-3000.{'0' * MILLION} nm")

@@ -1,12 +1,13 @@
 #!/usr/bin/env python3
 """Gives the built program random quantities, and checks what it prints in exact fractions.
 
-This is written from the rules in NOTES.md, and shares nothing with the program.
+This is written from the rules in NOTES.md and README.md, and shares nothing with the program.
 """
 import os
 import random
 import re
 import subprocess
+import tempfile
 from collections import namedtuple
 from decimal import ROUND_HALF_EVEN, Context, Decimal, getcontext
 from fractions import Fraction
@@ -38,6 +39,7 @@ SHAPES = [
 ]
 SOLE_UNITS = [[(base, 1)] for base in [*SPANS, *UNPREFIXED]]
 RATIO_UNITS = [[(base, 1)] for base in ["%", "ppm", "ppb"]]
+LEVELS = [[("dBc", 1), ("Hz", -1)], [("dBm", 1), ("m", -1)], [("dB", 1), ("Hz", -1)]]
 LOWERED = str.maketrans("⁰¹²³⁴⁵⁶⁷⁸⁹⁻−\u00a0", "0123456789-- ")
 RAISED = str.maketrans("0123456789-", "⁰¹²³⁴⁵⁶⁷⁸⁹⁻")
 RANGE_SIGNS = [" to ", "-", " – ", " .. "]
@@ -48,6 +50,10 @@ POWER_ON_VALUE = "type a shared power of ten as (1.5 +- 0.2)e-3, or give both a 
 DOUBTFUL_SHARE = "type a share as a number, as in 1.45 +- 0.03, or use brackets, as in (1 +- 2) %"
 ONLY_DIGITS = "digits alone may be a citation or code, so type a whole number without a mark"
 NO_UNCERTAINTY = "an uncertainty has to be above zero"
+MISFIT = "the two units differ by more than their prefixes"
+LEVEL_MISFIT = "a level in decibels can't change its prefixes"
+NOTHING_TO_FIT = "the quantity before the arrow has no unit"
+ARROWS = [" -> ", "->", " → ", "→"]
 NUMBER = r"(-?\d+(?:\.\d+)?)"
 POWER = r"(?: × 10(-?\d+))?"
 
@@ -163,22 +169,26 @@ def best_unit(typed_unit, numbers):
     )
 
 
-def check_prefix(unit, power, typed_unit, deciding_numbers):
-    best = best_unit(typed_unit, deciding_numbers)
+def check_prefix(unit, power, typed_unit, deciding_numbers, chosen):
+    best = chosen or best_unit(typed_unit, deciding_numbers)
     assert unit.factors == best.factors, f"expected {best.factors}"
     assert (power is None) == can_be_plain(deciding_numbers, best)
 
 
-def check_single(line, typed_unit, value):
+def check_single(line, typed_unit, value, chosen=None):
     digits, power, unit = re.fullmatch(rf"{NUMBER}{POWER}(?: (\S+))?", line).groups()
     unit = printed_unit(unit, typed_unit)
     printed = printed_number(digits, power, unit)
     assert_same(printed, value)
+    if chosen and value == 0 and not can_be_plain([value], chosen):
+        assert (digits, power, unit.factors) == ("0", None, chosen.factors)
+        return
+
     assert place(printed) == place(value)
-    check_prefix(unit, power, typed_unit, [value])
+    check_prefix(unit, power, typed_unit, [value], chosen)
 
 
-def check_range(line, typed_unit, start, end):
+def check_range(line, typed_unit, start, end, chosen=None):
     if " to " in line:
         # The \3 is the first end's unit again.
         pattern = rf"{NUMBER}{POWER}( \S+|) to {NUMBER}{POWER}\3"
@@ -196,21 +206,27 @@ def check_range(line, typed_unit, start, end):
         assert Decimal(this) != 0 or place(Decimal(this)) >= place(Decimal(other))
 
     # A zero has no say in the prefix, so with two of them no prefix is wrong.
-    if start != 0 or end != 0:
-        check_prefix(unit, power, typed_unit, [number for number in [start, end] if number != 0])
+    if start != 0 or end != 0 or chosen:
+        ends = [number for number in [start, end] if number != 0]
+        check_prefix(unit, power, typed_unit, ends, chosen)
 
 
-def check_uncertain(line, typed_unit, value, uncertainty):
+def rounded(value, uncertainty):
+    uncertainty = Context(prec=2, rounding=ROUND_HALF_EVEN).plus(uncertainty)
+    return value.quantize(uncertainty, ROUND_HALF_EVEN), uncertainty
+
+
+def check_uncertain(line, typed_unit, value, uncertainty, chosen=None):
     pattern = rf"\(?{NUMBER} ± {NUMBER}\)?{POWER}(?: (\S+))?"
     *numbers, power, unit = re.fullmatch(pattern, line).groups()
     unit = printed_unit(unit, typed_unit)
     printed_value, printed_uncertainty = (printed_number(n, power, unit) for n in numbers)
     assert place(printed_value) == place(printed_uncertainty)
 
-    expected = Context(prec=2, rounding=ROUND_HALF_EVEN).plus(uncertainty)
-    assert_same(printed_uncertainty, expected)
-    assert_same(printed_value, value.quantize(expected, ROUND_HALF_EVEN))
-    check_prefix(unit, power, typed_unit, [max(abs(printed_value), printed_uncertainty)])
+    value, uncertainty = rounded(value, uncertainty)
+    assert_same(printed_uncertainty, uncertainty)
+    assert_same(printed_value, value)
+    check_prefix(unit, power, typed_unit, [max(abs(printed_value), printed_uncertainty)], chosen)
 
 
 # Each of these returns a quantity as typed, its check and the facts for it. One that has to be
@@ -310,22 +326,87 @@ def draw_points():
     return typed, check_uncertain, (unit, value, Decimal(second))
 
 
-def run_on(quantities):
+def shape_of(unit):
+    return [(base, power) for _, base, power in unit.factors]
+
+
+def misfit(chosen, unit):
+    """Returns the flag's message, or None if the chosen unit fits."""
+    if not unit.factors:
+        return NOTHING_TO_FIT
+    if shape_of(chosen) != shape_of(unit):
+        return MISFIT
+    if shape_of(unit) in LEVELS and chosen.factors != unit.factors:
+        return LEVEL_MISFIT
+    return None
+
+
+def with_arrow(typed, check, facts):
+    """Ends a drawn quantity with an arrow, and a unit that usually fits."""
+    shape = shape_of(facts[0]) if check and rng.random() < 0.9 else []
+    chosen = type_unit(shape or rng.choice(SOLE_UNITS + LEVELS))
+
+    # A space before the arrow would be read as part of a mark of digits alone.
+    arrow = "->" if facts == ONLY_DIGITS else rng.choice(ARROWS)
+    typed += arrow + chosen.text
+    if not check:
+        return typed, None, facts
+    if message := misfit(chosen, facts[0]):
+        return typed, None, message
+    return typed, check, (*facts, chosen)
+
+
+def limited_numbers(check, facts):
+    """Returns those that have to lie within a line's limits, and those that have to be plain."""
+    _, *numbers = facts
+    if check is check_uncertain:
+        value, uncertainty = rounded(*numbers)
+        return [abs(value)], [max(abs(value), uncertainty)]
+    return [abs(number) for number in numbers], [number for number in numbers if number != 0]
+
+
+def covers(limits, chosen, check, facts):
+    if misfit(chosen, facts[0]):
+        return False
+    if not limits:
+        return True
+    low, high = (limit.scaleb(chosen.scale) for limit in limits)
+    within, plain = limited_numbers(check, facts)
+    return all(low <= number <= high for number in within) and can_be_plain(plain, chosen)
+
+
+def draw_line(cases):
+    """Returns a style's line as typed, its limits and its unit. A limit is at or by a quantity."""
+    _, check, facts = rng.choice([case for case in cases if case[2][0].factors])
+    unit = facts[0] if rng.random() < 0.5 else type_unit(shape_of(facts[0]))
+    if rng.random() < 0.05:
+        return unit.text, None, unit
+
+    near = rng.choice(limited_numbers(check, facts)[0]).scaleb(-unit.scale)
+    limit = abs(near + Decimal(rng.choice([-1, 0, 0, 1])).scaleb(place(near) - 2))
+    low, high = sorted([limit, limit * rng.choice([0, Decimal("0.01"), 1000])])
+    if low == high:
+        high += 10
+    return f"{low:f}{rng.choice(RANGE_SIGNS)}{high:f} {unit.text}", (low, high), unit
+
+
+def run_on(quantities, options=()):
     note = "".join(f"[[{quantity}]]\n" for quantity in quantities)
-    run = subprocess.run([os.environ["PROGRAM"]], input=note.encode(), capture_output=True)
+    command = [os.environ["PROGRAM"], *options]
+    run = subprocess.run(command, input=note.encode(), capture_output=True)
     lines = run.stdout.decode().splitlines()
     assert len(lines) == len(quantities)
     return run.returncode, lines, run.stderr.decode().splitlines()
 
 
-def typeset(quantities):
-    code, lines, flags = run_on(quantities)
+def typeset(quantities, options=()):
+    code, lines, flags = run_on(quantities, options)
     assert code == 0, flags[:10]
     return lines
 
 
-def check_flagged(cases):
-    code, lines, flags = run_on([typed for typed, _ in cases])
+def check_flagged(cases, options=()):
+    code, lines, flags = run_on([typed for typed, _ in cases], options)
     for (typed, message), line in zip(cases, lines):
         assert line == f"[[{typed}]]", f"[[{typed}]] became {line}, though {message}"
     assert code == 1 and len(flags) == len(cases)
@@ -333,21 +414,55 @@ def check_flagged(cases):
         assert flag.startswith(f"<stdin>:{line_number}:1: ") and flag.endswith(message), flag
 
 
+def check_drawn(drawn, options=()):
+    check_flagged([(typed, message) for typed, check, message in drawn if not check], options)
+    cases = [case for case in drawn if case[1]]
+    lines = typeset([typed for typed, _, _ in cases], options)
+    for (typed, check, facts), line in zip(cases, lines):
+        try:
+            check(line.translate(LOWERED), *facts)
+        except Exception:
+            print(f"[[{typed}]] became {line}")
+            raise
+    return lines
+
+
+def draw_some(count, shapes):
+    """A level has one value, since a tolerance is no share of it and its prefixes can't mix."""
+    picked = rng.choices(shapes, k=count)
+    return [(draw_single if shape in LEVELS else rng.choice([*DRAWS]))(shape) for shape in picked]
+
+
+def check_style(shapes):
+    """Returns how many quantities a line with limits covered."""
+    drawn = draw_some(400, shapes)
+    style = [draw_line([case for case in drawn if case[1]]) for _ in range(12)]
+    styled, covered = [with_arrow(*case) for case in drawn[:50]], 0
+    for typed, check, facts in drawn:
+        covering = [line for line in style if check and covers(*line[1:], check, facts)]
+        if covering:
+            _, limits, chosen = covering[0]
+            facts = (*facts, chosen)
+            covered += limits is not None
+        styled.append((typed, check, facts))
+
+    with tempfile.NamedTemporaryFile("w", encoding="utf-8") as file:
+        print(*(typed for typed, _, _ in style), sep="\n", file=file, flush=True)
+        check_drawn(styled, ["--style", file.name])
+    return covered
+
+
 DRAWS = {draw_single: 11_000, draw_pair: 25_000, draw_last_digits: 6_000, draw_tolerance: 8_000}
 drawn = [draw(rng.choice(SHAPES)) for draw, count in DRAWS.items() for _ in range(count)]
 drawn += [draw(shape) for draw in DRAWS for shape in SOLE_UNITS for _ in range(150)]
 drawn += [draw_points() for _ in range(3_000)]
-check_flagged([(typed, message) for typed, check, message in drawn if not check])
-
-cases = [(typed, check, facts) for typed, check, facts in drawn if check]
-lines = typeset([typed for typed, _, _ in cases])
+lines = check_drawn(drawn)
 
 # Digits alone are flagged, so they're marked again with a space.
 marked_again = typeset([re.sub("^[0-9]+$", r" \g<0>", line) for line in lines])
-for (typed, check, facts), line, again in zip(cases, lines, marked_again):
-    try:
-        check(line.translate(LOWERED), *facts)
-        assert again == line, f"marked again, it becomes {again}"
-    except Exception:
-        print(f"[[{typed}]] became {line}")
-        raise
+for line, again in zip(lines, marked_again):
+    assert again == line, f"marked again, {line} becomes {again}"
+
+check_drawn([with_arrow(*case) for case in draw_some(20_000, SHAPES + LEVELS + SOLE_UNITS)])
+covered = sum(check_style([shape, rng.choice(SHAPES)]) for shape in (SHAPES + LEVELS) * 4)
+assert covered > 2_000, f"limits covered only {covered} quantities, which is too few to test them"
