@@ -1,3 +1,6 @@
+import random
+import ./reader
+
 test "spaces, blank lines, comments, Windows line ends and a byte-order mark are ignored" {
   text = "\u{feff}  nm \r\n\r\n \t\n  # furlongs\r\n\u{a0}J/cm2\t"
   expect read(text) == read("nm\nJ/cm2\n") and read(text).size == 2
@@ -51,4 +54,26 @@ test "there are two limits, and then one unit" {
   expect problem_with(line) == :no_rule
   expect problem_with("200- nm") == :no_number
   expect problem_with("200-3,000 nm") == :comma
+}
+
+const fragments = [
+  "0", "1", "25", "000", ".", "e", "-", "+", " ", " ", " to ", "(", "^", "²", "/", "*", "m", "µs",
+  "%",
+]
+
+// Most of these are refused, which mustn't cause a panic either.
+test "any jumble that's read as a line with limits is a range in a mark too" (seed: u64) {
+  var rng = random.new(seed)
+  for _ in 0..2000 {
+    var line = "{rng.below(3)}{["-", "", "."][rng.below(3)]}"
+    for _ in 0..rng.below(6) { line.add(fragments[rng.below(fragments.size)]) }
+    rules = read(line) catch _ { continue }
+    limits = rules[0].limits else continue
+
+    quantity = reader.read(line)
+    expect (line, quantity.unit) == (line, rules[0].unit)
+    expect quantity.amount is :range(from, to)
+      and to == limits.high
+      and from.digits == limits.low.digits
+  }
 }
