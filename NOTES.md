@@ -47,7 +47,7 @@ Choosing a unit
 - A chosen unit fits only if its parts are in the same order on each side of the slash, so `mrad mm` doesn't fit `mm mrad`.
 - In a chosen unit, a lone zero that would take a power of ten prints as 0, so `0 m -> mm` is `0 mm`. So limits that start at 0 cover a zero, however it's typed.
 - A style's limits have no brackets, and no unit between them. So `(200-3000) nm` and `200 nm-3000 nm` are refused, and so is a comment at the end of a line.
-- Spaces of any kind around a line of a style are ignored, and so are Windows line ends and a byte-order mark.
+- Spaces of any kind around a line of a style are ignored, and so are Windows line ends and a byte-order mark. A style that isn't UTF-8 can't be read, even if only a comment is at fault.
 
 Prefixes, where no unit is chosen
 - A typed prefix isn't kept, even for a wavelength, so `1064 nm` becomes `1.064 µm`.

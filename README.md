@@ -50,7 +50,7 @@ NOTES.md has the finer rules of the house style.
 
 The unit has to *fit*: it may differ from the quantity's in any of its prefixes, and in nothing else. A level in decibels, such as dBc/Hz or dBm/nm, fits only its own prefixes, but dB/km is no level. The mark is flagged if the unit doesn't fit, the quantity has no unit, or anything but one unit follows the arrow.
 
-Your value and its significant digits don't change. So a number that would need added zeros, or is below 0.0001, takes a power of ten and keeps the unit.
+Choosing a unit doesn't change your value or its significant digits. So a number that would need added zeros, or is below 0.0001, takes a power of ten and keeps the unit.
 
 **With a style file.** `out/measures --style house.txt note.txt` chooses units for a whole note. A laser company's house.txt might be:
 
@@ -143,19 +143,22 @@ The first line that covers a quantity chooses its unit, and an arrow outranks th
 
 Proved, for every input on which the program doesn't panic or run forever:
 - **The note.** A mark starts at each `[[` that opens one, and ends at its first `]]` if it closes before another `[[`. Each mark that can be read is replaced by its typeset text. All else is unchanged and in order. Each unreadable mark gets one flag, with its line and column.
-- **The command.** Unless its output fails, it prints just the typeset note, writes a line for each flag, and exits with 1 if there are any and 0 if not. The wording of that line is only tested.
+- **The command.** Unless its output fails, it prints just the typeset note, writes a line for each flag, and exits with 1 if there are any and 0 if not. The wording of that line is only tested. If the style can't be read, it prints nothing and exits with 2.
 - **From the numbers that were read to a quantity.** A value or an end of a range keeps its sign, significant digits and value, even if the two ends were typed with different prefixes. An end that's zero stays zero, but may lose decimals. A power of ten after brackets is for both numbers, and a share such as 2 % is multiplied out exactly.
 - **Rounding.** A value and its uncertainty end at the same decimal place. Each is the nearest number at that place, with a tie going to the even digit. The uncertainty is never zero. It has two significant digits, or one if it had only one.
-- **From that quantity to the printed text.** Whatever prefix is chosen, and whatever the unit's power, the printed digits, power of ten and unit come to the same sign, significant digits and value. A value and its uncertainty are printed with as many decimals as each other, and both ends of a range with the same unit. Only the first unit's prefix can change, and only if it takes one.
+- **From that quantity to the printed text.** Whatever prefix is chosen, and whatever the unit's power, the printed digits, power of ten and unit come to the same sign, significant digits and value. A value and its uncertainty are printed with as many decimals as each other, and both ends of a range with the same unit. Unless you choose the unit, only the first unit's prefix can change, and only if it takes one.
+- **A unit that you choose.** A quantity with an arrow is printed in exactly the arrow's unit if that fits, and is flagged if not. One with no arrow is printed in exactly the unit of the first line of the style that covers it. Either way it keeps its sign, significant digits and value, whichever prefixes change and whatever their powers. A lone zero stays zero, but may lose decimals.
+- **Which line covers a quantity.** Its limits are compared exactly. Given the same value and digits, the prefixes that you typed never decide it, decibel levels aside. A style never changes which marks are flagged.
 - **A doubtful power of ten.** However two numbers are joined, the mark is never read if the first isn't zero, has no unit and is typed in plain digits, and the second has a power of ten with digits in front of it. Nor is an uncertainty read if the first has such a power and the second is in plain digits, unless each has a unit.
 - **A percentage on a pure number.** An uncertainty with no brackets is never read if its only unit is the second number's %, ppm or ppb, and the first isn't zero and, ignoring its sign, is no larger than the second.
 - **Digits alone.** A mark that holds nothing but the digits 0 to 9 stays as typed, and is flagged.
 
 The proofs start from the numbers and units that the reader picks out of a mark, and they take the tables of prefixes and units as given. So these are only tested:
 - Reading each number, unit and power of ten, in all their spellings, and telling a range from an uncertainty.
-- Which tolerances are a share of the value, and what %, ppm and ppb stand for.
+- Reading the unit after an arrow and the lines of a style, and reporting a bad line.
+- Which units are levels, which tolerances are a share of the value, and what %, ppm and ppb stand for.
 - The other marks that could mean two things, such as `100 +- 2% mJ` and `100 +- 2% cm-1`, and that no clear mark is flagged.
 - The tables, which prefix reads best, and when a power of ten or "to" is written.
 - That no note makes the program panic or hang. A few things are checked as it runs, such as that arithmetic doesn't overflow and that a whole number isn't written with zeros that it doesn't have, and it would panic if one failed.
 
-Besides the examples, test/rules.py gives the built program about 70,000 random values, ranges, uncertainties and tolerances, in every unit but the degree of angle. It checks their digits against exact arithmetic, their prefixes against NOTES.md, and that the doubtful ones are flagged. test/large.py runs notes of several megabytes.
+Besides the examples, test/rules.py gives the built program about 70,000 random values, ranges, uncertainties and tolerances, in every unit but the degree of angle. It checks their digits against exact arithmetic, their prefixes against NOTES.md, and that the doubtful ones are flagged. It does the same for about 50,000 more with arrows and random styles. test/large.py runs notes and styles of several megabytes.
