@@ -28,6 +28,8 @@ pub fn typeset_note(note: Str, rules: [Rule] = []) -> Typeset {
     invariant flags.size
       == pieces[..done].count(earlier => rewrite(earlier, rules).problem is not none)
     invariant is_at_end_of(position, typed_text(pieces[..done]))
+
+    // Each unreadable mark so far has its own flag, at the place where it starts.
     invariant every at, earlier in pieces[..done] {
       if rewrite(earlier, rules).problem is some(problem) {
         any flag in flags {
