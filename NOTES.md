@@ -1,7 +1,7 @@
 # Notes
 
 ## Open questions about the spec
-- Should a level in decibels that's typed with two different prefixes be flagged? `-140 dBc/Hz to -110 dBc/kHz` prints its second end as −0.110 dBc/Hz, though a level doesn't scale with its prefix. An arrow refuses that same change. It's left as it was, since a note with no arrows has to print as before, and what's before an arrow is read as a whole mark is.
+- What should `--digits` do where the uncertainty would round to zero? Under `--digits 3`, `1064.23 ± 0.12 nm` would become (1.06 ± 0.00) µm, which rule 3 forbids, and so does rounding up to ± 0.01. Such a quantity isn't capped, like a range whose ends would meet, so it prints as (1.06423 ± 0.00012) µm with no flag. It could be shortened as far as its uncertainty allows instead, or flagged.
 
 ## Rules that must always hold
 1. Changing a prefix never changes my value or its significant digits, even for squared units.
@@ -15,6 +15,8 @@
 9. Choosing a unit never changes my value or its significant digits, whichever prefixes change and whatever their powers.
 10. Given the same value and digits, the prefixes that I typed never decide which line of the style covers a quantity, decibel levels aside.
 11. A style never changes which marks are flagged.
+12. Each number is rounded once, from what I typed, and never from a number that was already rounded.
+13. A quantity whose numbers print with N digits or fewer without a cap prints just the same under `--digits N`.
 
 ## Other rules
 Marks
@@ -25,7 +27,7 @@ Marks
 Reading
 - A comma in a number is flagged. Digits before the point may be in groups of three, as in `12 500`.
 - A typed power of ten is from −999 to 999, so that a short mark can't call for endless zeros. A unit's power is a whole number from −9 to 9, and not 0. There's no limit on digits.
-- If only one of two numbers has a unit, it's for both. If both have one, they may differ only in their prefixes.
+- If only one of two numbers has a unit, it's for both. If both have one, they may differ only in their prefixes, and for a level in decibels not even in those.
 - A power of ten belongs to its own number, unless it follows brackets. One on the value alone is flagged as README.md says, even if the value is zero, as in `0e3 ± 20 W`.
 - A hyphen and one digit right after a unit are a power, as in `cm-1`, unless a unit with a positive power follows, as in `1 ns-2 ns`. If they end the mark below a slash or with a full stop, as in `5 J/cm-2` and `5 cm-1.`, it's flagged.
 - These are flagged, since each could mean two things: `J/kg K`, `5 m W`, `5 mJ min`, `5 -0.1 mm` and a bare `C`.
@@ -41,6 +43,11 @@ Digits
 - Every digit that's typed is significant, from the first that isn't zero. So `1500 fs` becomes `1.500 ps`, and `0.5 mJ` stays `0.5 mJ`, since `500 µJ` would claim two more digits.
 - A share of a value drops the zeros that it has beyond the value's last place. So 2 % of `100` is `2`, and 2 % of `100.0` is `2.0`.
 - A value with fewer decimals than its uncertainty gains zeros, as in `5.00 ± 0.02`.
+
+Capping digits
+- Only significant digits count towards the cap, so `0.00120` has three, and a zero has none. The zeros that a value gains from its uncertainty count, so `5 ± 0.012` is capped at three as `5.00 ± 0.01`.
+- The ends of a range are compared by sign and value, and not by how they're typed. So at three digits `999.6 mJ to 1 J` isn't capped, and `1.2345-1.23450` is.
+- A tolerance such as 2 % is a share of the value as it was typed, and not as it's capped.
 
 Choosing a unit
 - A mark is cut at its first `->` or `→`. What's before that is read or flagged as if it were the whole mark. Another dash, as in `–>`, makes no arrow.
@@ -59,4 +66,4 @@ Prefixes, where no unit is chosen
 Writing
 - Spaces in a quantity are no-break spaces, apart from those around "to". A degree of angle has none. A plus sign is dropped, and so is the minus of a zero.
 - A range keeps its direction. If it has a minus or a power of ten, it's written with "to", and the unit is repeated.
-- An end of a range that's zero has no say in the prefix, and shows no more decimals than the other end.
+- An end of a range that's zero has no say in the prefix, and shows no more decimals than the other end, after any cap.
