@@ -135,6 +135,7 @@ The first line that covers a quantity chooses its unit, and an arrow outranks th
 | `[[500 mJ/cm-2]]` | The `-2` may be a power or the end of a range | `[[500 mJ/cm2]]` or `[[500 mJ cm-2]]` |
 | `[[10 ppm/K +- 2 ppm]]` | The tolerance may be 2 ppm/K or a share of the value | `[[10 +- 2 ppm/K]]` |
 | `[[-140 dBc/Hz +- 2%]]` | It may be 2 % of the level or of the power | `[[-140 +- 3 dBc/Hz]]` |
+| `[[-140 dBc/Hz to -110 dBc/kHz]]` or `[[-30 dBm/nm +- 1 dBm/pm]]` | A level in decibels doesn't scale with its prefixes | Both numbers in one unit, as in `[[-30 +- 1 dBm/nm]]` |
 | `[[50 nm PV]]` | PV may be petavolts or "peak to valley" | `[[50 nm]] PV` |
 
 **Two that aren't flagged.** A digit right after a unit is its power. So `[[3V3]]` prints as 3 V³, and `[[0 V-5]]` as 0 V⁻⁵. Type `[[3.3 V]]` and `[[0-5 V]]`.

@@ -111,6 +111,19 @@ test "the flag for an arrow says why its unit can't be used" with scenarios {
   })
 }
 
+test "the flag for a level with two prefixes says why" with scenarios {
+  with_tool(() => {
+    note = "[[-140 dBc/Hz to -110 dBc/kHz]]\n[[-30 dBm/nm +- 1 dBm/pm]]\n"
+    why = "a level in decibels doesn't scale with its prefixes, so give both numbers the same ones"
+    expect run_command("", input: note) == CommandResult {
+      exit_code: 1,
+      stdout: note,
+      stderr: "<stdin>:1:1: [[-140 dBc/Hz to -110 dBc/kHz]]: {why}\n"
+        + "<stdin>:2:1: [[-30 dBm/nm +- 1 dBm/pm]]: {why}\n",
+    }
+  })
+}
+
 test "a flag quotes only the start of a long mark" with scenarios {
   with_tool(() => {
     expect run_command("", input: "[[{"é".repeat(100)}]]").stderr

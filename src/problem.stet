@@ -17,6 +17,7 @@ pub type Problem =
   | unit_after_degree
   | unit_in_brackets
   | different_units
+  | level_in_two_units
   | doubtful_power_of_ten
   | power_on_value_alone
   | doubtful_share
@@ -47,6 +48,8 @@ pub fn Problem.message(self) -> Text {
     :unit_after_degree => "type a temperature as 300 K or 25 degC, or a product with a *"
     :unit_in_brackets => "the unit goes after the closing bracket"
     :different_units => "the two units differ by more than their prefixes"
+    :level_in_two_units =>
+      "a level in decibels doesn't scale with its prefixes, so give both numbers the same ones"
     :doubtful_power_of_ten => "if the power of ten is for both numbers, put them in brackets"
     :power_on_value_alone =>
       "type a shared power of ten as (1.5 +- 0.2)e-3, or give both a unit or both a power"

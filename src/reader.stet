@@ -238,10 +238,11 @@ fn in_one_unit(first: Term, second: Term) -> (Number, Number, Unit) {
   }
 
   claim (fails :doubtful_power_of_ten) == is_doubtful_pair(first, second)
+  claim (fails :level_in_two_units) == is_level_in_two_units(first, second)
   claim if fails and not is_doubtful_pair(first, second) {
     first.unit.factors.size > 0
       and second.unit.factors.size > 0
-      and not has_same_bases(first.unit, second.unit)
+      and (not has_same_bases(first.unit, second.unit) or is_level_in_two_units(first, second))
   }
 
   if first.unit.is_empty() {
@@ -253,6 +254,9 @@ fn in_one_unit(first: Term, second: Term) -> (Number, Number, Unit) {
 
   if second.unit.is_empty() { return (first.number, second.number, first.unit) }
   if not first.unit.is_like(second.unit) { fail Problem.different_units }
+
+  // −110 dBc/kHz is −140 dBc/Hz, so moving the decimal point would be wrong.
+  if first.unit.is_level() and first.unit != second.unit { fail Problem.level_in_two_units }
 
   (first.number, second.number.shifted(second.unit.scale() - first.unit.scale()), first.unit)
 }
@@ -305,6 +309,10 @@ spec fn is_doubtful_share(first: Term, second: Term) -> Bool {
     and tolerance.is_no_larger(first.number, second.number)
 }
 
+spec fn is_level_in_two_units(first: Term, second: Term) -> Bool {
+  first.unit.is_level() and has_same_bases(first.unit, second.unit) and first.unit != second.unit
+}
+
 spec fn is_range_of(quantity: Quantity, first: Term, second: Term) -> Bool {
   quantity.unit == shared_unit(first, second)
     and quantity.amount is :range(from, to)
@@ -340,5 +348,9 @@ spec fn shared_unit(first: Term, second: Term) -> Unit {
 
 spec fn is_kept(term: Term, number: Number, unit: Unit) -> Bool {
   if term.unit.factors.size == 0 { return number == term.number }
-  has_same_bases(unit, term.unit) and is_same_number(number, unit, term.number, term.unit)
+
+  // A level would be another one if its prefixes changed.
+  has_same_bases(unit, term.unit)
+    and (unit == term.unit or not unit.is_level())
+    and is_same_number(number, unit, term.number, term.unit)
 }

@@ -292,6 +292,26 @@ test "a percentage isn't a share of a ratio or a level that's per something" {
   }
 }
 
+test "a level whose two numbers have different prefixes is refused" {
+  (first, second) = each(
+    ("-140 dBc/Hz", "110 dBc/kHz"),
+    ("-30 dBm/nm", "1 dBm/pm"),
+    ("0 dB/MHz", "3 dB Hz-1"),
+    ("-30 dBm/(nm ms)", "1 dBm/(um us)"),
+  )
+
+  expect typeset("{first} {each("to", "±")} {second}") fails :level_in_two_units
+  expect typeset("-140 dBc/Hz to -110 dBc/kHz -> dBc/Hz") fails :level_in_two_units
+}
+
+test "a level in one unit is read, and so is a loss in two" {
+  typed = each("-140 dBc/Hz to -110 dBc/Hz", "-140 dBc Hz-1 to -110 dBc/Hz", "-140 dBc/Hz to -110")
+  expect shown(typed) == "−140 dBc/Hz to −110 dBc/Hz"
+  expect shown(each("-30 dBm/um ± 1 dBm/µm", "-30 ± 1 dBm/um")) == "(−30 ± 1) dBm/µm"
+  expect shown("0.2 dB/km to 0.003 dB/m") == "0.2–3 dB/km"
+  expect typeset("-140 dBc/Hz to -110 dBm/kHz") fails :different_units
+}
+
 test "a percentage is a share of a loss, a drift or a finer ratio" {
   expect shown("0.20 dB/km ± 5 %") == "(0.20 ± 0.01) dB/km"
   expect shown("25 °C/W ± 4 %") == "(25 ± 1) °C/W"

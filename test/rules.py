@@ -52,6 +52,7 @@ ONLY_DIGITS = "digits alone may be a citation or code, so type a whole number wi
 NO_UNCERTAINTY = "an uncertainty has to be above zero"
 MISFIT = "the two units differ by more than their prefixes"
 LEVEL_MISFIT = "a level in decibels can't change its prefixes"
+LEVEL_IN_TWO_UNITS = "doesn't scale with its prefixes, so give both numbers the same ones"
 NOTHING_TO_FIT = "the quantity before the arrow has no unit"
 ARROWS = [" -> ", "->", " → ", "→"]
 NUMBER = r"(-?\d+(?:\.\d+)?)"
@@ -252,6 +253,8 @@ def draw_pair(shape):
     if shape and rng.random() < 0.6:
         first_unit = type_unit(shape)
         typed = f"{first} {first_unit.text}{sign}{second} {unit.text}"
+        if shape in LEVELS and first_unit.factors != unit.factors:
+            return typed, None, LEVEL_IN_TWO_UNITS
         return typed, check, (first_unit, value.scaleb(first_unit.scale), other.scaleb(unit.scale))
 
     # The second number takes the first's unit.
@@ -292,7 +295,7 @@ def draw_last_digits(shape):
 
 def draw_tolerance(shape):
     """As in 75 mJ ± 2 %. A percentage isn't a share of a pure number, a ratio or a level."""
-    if not shape or shape in [[(base, 1)] for base in NO_SHARES]:
+    if not shape or shape in LEVELS + [[(base, 1)] for base in NO_SHARES]:
         shape = [("J", 1)]
     number, value, _ = type_number()
     unit = type_unit(shape)
@@ -428,9 +431,7 @@ def check_drawn(drawn, options=()):
 
 
 def draw_some(count, shapes):
-    """A level has one value, since a tolerance is no share of it and its prefixes can't mix."""
-    picked = rng.choices(shapes, k=count)
-    return [(draw_single if shape in LEVELS else rng.choice([*DRAWS]))(shape) for shape in picked]
+    return [rng.choice([*DRAWS])(shape) for shape in rng.choices(shapes, k=count)]
 
 
 def check_style(shapes):
