@@ -1,4 +1,4 @@
-// What a mark holds, and how its prefix is changed.
+// What a mark holds once it's rounded, and how its prefix is changed.
 import ./number { Number }
 import ./rounding { Measurement }
 import ./unit { Prefix, Unit }

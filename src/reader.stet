@@ -3,8 +3,8 @@ import scan { Scanner }
 import ./number { Number }
 import ./number_reader { read_exponent, read_last_digits, read_number }
 import ./problem { Problem }
-import ./quantity { Amount, Quantity, has_same_bases, is_same_number }
-import ./rounding { Measurement, is_rounding_of }
+import ./quantity { has_same_bases, is_same_number }
+import ./reading { ExactAmount, Reading }
 import ./spelling
 import ./tolerance
 import ./unit { Factor, Unit }
@@ -25,15 +25,15 @@ type Notation =
 
 const plain_characters = ascii_set("0123456789+-. ")
 
-pub fn read(typed: Str) -> Quantity {
+pub fn read(typed: Str) -> Reading {
   // However two numbers are joined, a power of ten that may be for both is never guessed at.
   claim if succeeds { has_read_no_doubtful_pair() }
 
   // Nor is one that's on a value and not on its uncertainty.
-  claim if succeeds and result.amount is :uncertain(_) { has_read_no_power_on_value_alone() }
+  claim if succeeds and result.amount is :uncertain(_, _) { has_read_no_power_on_value_alone() }
 
   // Without brackets, a percentage that would swamp a pure number is never taken for its unit.
-  claim if succeeds and result.amount is :uncertain(_) and read_bracketed never called {
+  claim if succeeds and result.amount is :uncertain(_, _) and read_bracketed never called {
     has_read_no_doubtful_share()
   }
 
@@ -54,7 +54,7 @@ pub fn read(typed: Str) -> Quantity {
 
   text = spelling.normalize(typed)
   var input = scan.new(text.trim())
-  quantity = if input.eat("(") {
+  reading = if input.eat("(") {
     read_bracketed(edit input)
   } else {
     read_terms(edit input, is_bracketed: false)
@@ -64,12 +64,12 @@ pub fn read(typed: Str) -> Quantity {
     fail Problem.unexpected(input.rest.trim_start().first_chars(1))
   }
 
-  quantity
+  reading
 }
 
-fn read_bracketed(edit input: Scanner) -> Quantity {
+fn read_bracketed(edit input: Scanner) -> Reading {
   claim if succeeds { has_read_no_doubtful_pair() }
-  claim if succeeds and result.amount is :uncertain(_) { has_read_no_power_on_value_alone() }
+  claim if succeeds and result.amount is :uncertain(_, _) { has_read_no_power_on_value_alone() }
   claim if succeeds {
     last read_terms returned terms
       and last read_after_bracket(_, amount) returned found
@@ -86,7 +86,7 @@ fn read_bracketed(edit input: Scanner) -> Quantity {
 }
 
 // What follows a closing bracket covers the whole amount, as in "(1 to 5) x 10^3 Hz".
-fn read_after_bracket(edit input: Scanner, amount: Amount) -> Quantity {
+fn read_after_bracket(edit input: Scanner, amount: ExactAmount) -> Reading {
   claim if succeeds {
     last read_exponent returned exponent and result.amount == amount.shifted(exponent else 0)
   }
@@ -94,13 +94,13 @@ fn read_after_bracket(edit input: Scanner, amount: Amount) -> Quantity {
   claim if succeeds { last read_unit returned unit and result.unit == unit }
 
   exponent = read_exponent(edit input) else 0
-  Quantity { amount: amount.shifted(exponent), unit: read_unit(edit input) }
+  Reading { amount: amount.shifted(exponent), unit: read_unit(edit input) }
 }
 
-fn read_terms(edit input: Scanner, is_bracketed: Bool) -> Quantity {
+fn read_terms(edit input: Scanner, is_bracketed: Bool) -> Reading {
   claim if succeeds { has_read_no_doubtful_pair() }
-  claim if succeeds and result.amount is :uncertain(_) { has_read_no_power_on_value_alone() }
-  claim if succeeds and result.amount is :uncertain(_) and not is_bracketed {
+  claim if succeeds and result.amount is :uncertain(_, _) { has_read_no_power_on_value_alone() }
+  claim if succeeds and result.amount is :uncertain(_, _) and not is_bracketed {
     has_read_no_doubtful_share()
   }
 
@@ -135,14 +135,14 @@ fn read_terms(edit input: Scanner, is_bracketed: Bool) -> Quantity {
 
   if eat_range_sign(edit input) { return range_between(first, read_term(edit input)) }
 
-  Quantity { amount: :single(first.number), unit: first.unit }
+  Reading { amount: :single(first.number), unit: first.unit }
 }
 
-fn range_between(first: Term, second: Term) -> Quantity {
+fn range_between(first: Term, second: Term) -> Reading {
   claim if succeeds { is_range_of(result, first, second) }
 
   (from, to, unit) = in_one_unit(first, second)
-  Quantity { amount: :range(trim_zero(from, to), trim_zero(to, from)), unit }
+  Reading { amount: :range(from, to), unit }
 }
 
 // A unit that's typed once is for both numbers, but a ratio may be a share of the first instead.
@@ -160,7 +160,7 @@ fn check_no_share_is_meant(first: Term, second: Term) {
   }
 }
 
-fn with_uncertainty(first: Term, second: Term) -> Quantity {
+fn with_uncertainty(first: Term, second: Term) -> Reading {
   claim if succeeds { is_measurement_of(result, first, second) }
   claim (fails :power_on_value_alone) == is_power_on_value_alone(first, second)
 
@@ -172,20 +172,20 @@ fn with_uncertainty(first: Term, second: Term) -> Quantity {
 
   if tolerance.share_exponent(first.unit, second.unit) is some(exponent) {
     uncertainty = tolerance.share_of(first.number, second.number.shifted(exponent))
-    return Quantity { amount: uncertain(first.number, uncertainty), unit: first.unit }
+    return Reading { amount: uncertain(first.number, uncertainty), unit: first.unit }
   }
 
   (value, uncertainty, unit) = in_one_unit(first, second)
-  Quantity { amount: uncertain(value, uncertainty), unit }
+  Reading { amount: uncertain(value, uncertainty), unit }
 }
 
 // An uncertainty of zero has no digit to round to.
-fn uncertain(value: Number, uncertainty: Number) -> Amount {
+fn uncertain(value: Number, uncertainty: Number) -> ExactAmount {
   claim succeeds == (uncertainty.digits.size > 0 and not uncertainty.is_negative)
   claim if succeeds { is_uncertain(result, value, uncertainty) }
 
   if uncertainty.is_zero() or uncertainty.is_negative { fail Problem.bad_uncertainty }
-  :uncertain(Measurement(value, uncertainty))
+  :uncertain(value, uncertainty)
 }
 
 fn read_term(edit input: Scanner) -> Term {
@@ -261,12 +261,6 @@ fn in_one_unit(first: Term, second: Term) -> (Number, Number, Unit) {
   (first.number, second.number.shifted(second.unit.scale() - first.unit.scale()), first.unit)
 }
 
-// A zero has no significant digits to keep, so it shows no more decimals than the range's other
-// end. Otherwise "0 Hz to 80 MHz" would start at 0.000000.
-fn trim_zero(end: Number, other_end: Number) -> Number {
-  if end.is_zero() { Number { ..end, place: max(end.place, other_end.place) } } else { end }
-}
-
 spec fn has_read_no_doubtful_pair() -> Bool {
   after read_term returned first {
     every read_term returned second { not is_doubtful_pair(first, second) }
@@ -313,33 +307,27 @@ spec fn is_level_in_two_units(first: Term, second: Term) -> Bool {
   first.unit.is_level() and has_same_bases(first.unit, second.unit) and first.unit != second.unit
 }
 
-spec fn is_range_of(quantity: Quantity, first: Term, second: Term) -> Bool {
-  quantity.unit == shared_unit(first, second)
-    and quantity.amount is :range(from, to)
-    and is_end_for(first, from, quantity.unit)
-    and is_end_for(second, to, quantity.unit)
+spec fn is_range_of(reading: Reading, first: Term, second: Term) -> Bool {
+  reading.unit == shared_unit(first, second)
+    and reading.amount is :range(from, to)
+    and is_kept(first, from, reading.unit)
+    and is_kept(second, to, reading.unit)
 }
 
-// An end that's zero may lose decimals.
-spec fn is_end_for(term: Term, end: Number, unit: Unit) -> Bool {
-  if term.number.digits.size == 0 { end.digits.size == 0 } else { is_kept(term, end, unit) }
+// The second is a share of the first, or else both are put in one unit.
+spec fn is_measurement_of(reading: Reading, first: Term, second: Term) -> Bool {
+  reading.unit == shared_unit(first, second)
+    and reading.amount is :uncertain(value, uncertainty)
+    and is_kept(first, value, reading.unit)
+    and if tolerance.share_exponent(first.unit, second.unit) is some(exponent) {
+      tolerance.is_share(uncertainty, value, second.number.shifted(exponent))
+    } else {
+      is_kept(second, uncertainty, reading.unit)
+    }
 }
 
-// The second is a share of the first, or else both are put in one unit. Then they're rounded.
-spec fn is_measurement_of(quantity: Quantity, first: Term, second: Term) -> Bool {
-  quantity.unit == shared_unit(first, second) and any value: Number, uncertainty: Number {
-    is_uncertain(quantity.amount, value, uncertainty)
-      and is_kept(first, value, quantity.unit)
-      and if tolerance.share_exponent(first.unit, second.unit) is some(exponent) {
-        tolerance.is_share(uncertainty, value, second.number.shifted(exponent))
-      } else {
-        is_kept(second, uncertainty, quantity.unit)
-      }
-  }
-}
-
-spec fn is_uncertain(amount: Amount, value: Number, uncertainty: Number) -> Bool {
-  amount is :uncertain(measurement) and is_rounding_of(measurement, value, uncertainty)
+spec fn is_uncertain(amount: ExactAmount, value: Number, uncertainty: Number) -> Bool {
+  amount is :uncertain(first, second) and first == value and second == uncertainty
 }
 
 spec fn shared_unit(first: Term, second: Term) -> Unit {

@@ -2,13 +2,14 @@
 import ./digit_values { nines_are_one_short, only_zeros_are_zero, ten_to, whole, whole_splits }
 import ./number { Digit, Number }
 
+pub type Uncertainty = Number where not it.is_zero() and not it.is_negative
+
 pub type Measurement { pub readonly value: Number, pub readonly uncertainty: Number }
   claim @value.place == @uncertainty.place
   claim 1 <= @uncertainty.digits.size <= 2 and not @uncertainty.is_negative
 
 // The uncertainty keeps at most two significant digits, and the value ends where it does.
-pub fn Measurement.new(value: Number, uncertainty: Number) -> Measurement {
-  require not uncertainty.is_zero() and not uncertainty.is_negative
+pub fn Measurement.new(value: Number, uncertainty: Uncertainty) -> Measurement {
   claim is_rounding_of(result, value, uncertainty)
 
   place = uncertainty.place + max(uncertainty.digits.size - 2, 0)

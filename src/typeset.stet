@@ -16,7 +16,8 @@ pub fn typeset(typed: Str, rules: [Rule] = []) -> Text {
 
   // With no arrow, whatever is read is printed, with the same values and significant digits. The
   // first rule that covers it chooses its unit.
-  claim if parts.1 is none and reader.read(typed) returns quantity {
+  claim if parts.1 is none and reader.read(typed) returns reading {
+    quantity = reading.rounded()
     succeeds
       and if first_covering(rules, quantity) is some(at) {
         shows_in(result.bytes, quantity, rules[at].unit)
@@ -27,7 +28,8 @@ pub fn typeset(typed: Str, rules: [Rule] = []) -> Text {
 
   // With one, it's printed in just that unit if that fits, and is flagged if not.
   claim if parts.1 is some(after) and arrow.unit_after(after) fails _ { fails }
-  claim if parts.1 is some(after) and reader.read(parts.0) returns quantity {
+  claim if parts.1 is some(after) and reader.read(parts.0) returns reading {
+    quantity = reading.rounded()
     if arrow.unit_after(after) returns chosen {
       succeeds == (quantity.unit.factors.size > 0 and is_fit(chosen, quantity.unit))
         and if succeeds { shows_in(result.bytes, quantity, chosen) }
@@ -35,7 +37,7 @@ pub fn typeset(typed: Str, rules: [Rule] = []) -> Text {
   }
 
   (before_arrow, after_arrow) = arrow.cut(typed)
-  quantity = reader.read(before_arrow)
+  quantity = reader.read(before_arrow).rounded()
   if after_arrow is some(after) {
     return style.write(unit_choice.by_arrow(quantity, arrow.unit_after(after)))
   }
