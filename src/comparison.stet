@@ -3,6 +3,11 @@ import ./digit_values { first_difference_decides, longer_is_larger, ten_to, whol
 import ./number { Digit, Digits, Number }
 import ./rounding { round_to }
 
+// They may have different digits, as 1.5 and 1.50 do.
+pub fn is_equal(left: Number, right: Number) -> Bool {
+  left.is_negative == right.is_negative and is_at_most(left, right) and is_at_most(right, left)
+}
+
 // Their signs are ignored.
 pub fn is_at_most(left: Number, right: Number) -> Bool {
   claim result == is_worth_at_most(left.digits, left.place, right.digits, right.place)

@@ -1,20 +1,24 @@
-// measures [--style STYLE] [FILE]
+// measures [--style STYLE] [--digits N] [FILE]
 //
 // Prints the note in the house style, and flags the marks that it couldn't read on standard error.
 import cli
 import io
 import system
 import ./note { Flag, typeset_note }
+import ./rounding { Cap }
 import ./style_file { BadLine }
 import ./unit_choice { Rule }
 
 // Typesets the quantities that are marked in a note, such as [[1500 fs]].
 data Options {
   style: cli.File?,       // a file that chooses units, in lines such as W/cm2 or 200-3000 nm
+  digits: Cap?,           // round longer values to N significant digits
   file: cli.FileOrDash?,  // the note, in UTF-8 (default: standard input)
 }
 
-Options is cli.Cli { style as "--style STYLE", file as "FILE" }
+Options is cli.Cli {
+  style as "--style STYLE", digits as "--digits N", file as "FILE"
+}
 
 // A flag quotes this much of its mark, which may have run on for pages.
 const quoted_chars = 60
@@ -25,7 +29,7 @@ fn main() -> u8 {
     or read_style failed _
     or io.reader_or_stdin failed _
     or io.Reader.read_all called
-  claim before typeset_note(note, _) {
+  claim before typeset_note(note, _, _) {
     any io.Reader.read_all returned bytes { note.bytes == bytes }
   }
 
@@ -36,7 +40,7 @@ fn main() -> u8 {
     (options.style is not none) == (read_style called)
   }
 
-  claim before typeset_note(_, rules) {
+  claim before typeset_note(_, rules, _) {
     (last read_style returned found and found == rules)
       or (read_style never called and rules.size == 0)
   }
@@ -71,7 +75,7 @@ fn main() -> u8 {
   }
 
   typed = bytes.utf8() else return io.report(2, "measures: the note isn't in UTF-8")
-  typeset = typeset_note(typed, rules)
+  typeset = typeset_note(typed, rules, options.digits)
   io.with_stdout(add => add(typeset.text)) catch e {
     return io.report(3, "measures: the output is incomplete: {e}")
   }

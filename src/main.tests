@@ -222,6 +222,38 @@ test "a style that can't be read prints nothing" with scenarios {
   })
 }
 
+test "a cap rounds the numbers in marks, and no others" with scenarios {
+  with_tool(() => {
+    expect run_command("--digits 3", input: "Run 20481 gave [[0.123456789 J/cm2]].\n")
+      == CommandResult { stdout: "Run 20481 gave 123\u{a0}mJ/cm².\n" }
+    expect run_command("--digits 2 note") == CommandResult { stdout: "A 1.5\u{a0}ps pulse.\n" }
+    expect run_command("--digits 15", input: "[[3.14159265358979323]]")
+      == CommandResult { stdout: "3.14159265358979" }
+    expect run_command("", input: "[[0.123456789 J/cm2]]")
+      == CommandResult { stdout: "123.456789\u{a0}mJ/cm²" }
+  })
+}
+
+test "a style and an arrow work on the capped numbers" with scenarios {
+  with_tool(() => {
+    write_file("house.txt", "200-3000 nm\nW/cm2\n")
+    note = "[[1064 nm]]\n[[0.53215 um]]\n[[1.23456e14 W/cm2]]\n[[1.064 um -> nm]]\n[[1,234.5678 W]]"
+    run = run_command("--style house.txt --digits 3", input: note)
+    expect run.exit_code == 1 and run.stderr.starts_with("<stdin>:5:1:")
+    expect run.stdout.replace("\u{a0}", " ")
+      == "1.06 µm\n532 nm\n1.23 × 10¹⁴ W/cm²\n1.06 × 10³ nm\n[[1,234.5678 W]]"
+  })
+}
+
+test "a cap that isn't a whole number from 2 to 15 prints nothing" with scenarios {
+  with_tool(() => {
+    cap = each("1", "16", "0", "-3", "2.5", "3x", "three", "99999999999999999999", "")
+    run = run_command("note --digits {cap}")
+    expect (run.exit_code, run.stdout) == (2, "")
+    expect run.stderr.contains("--digits")
+  })
+}
+
 test "a reader that goes away ends the tool with 141" with scenarios {
   with_tool(() => {
     process = start_command("note")

@@ -1,6 +1,7 @@
 // Typesets every mark in a note, and lists those that it couldn't read.
 import ./marks
 import ./problem { Problem }
+import ./rounding { Cap }
 import ./typeset { typeset }
 import ./unit_choice { Rule }
 
@@ -12,13 +13,14 @@ pub data Typeset { text: Text, flags: List<Flag> }
 // What a piece of the note is printed as.
 type Outcome { text: Text, problem: Problem? = none }
 
-pub fn typeset_note(note: Str, rules: [Rule] = []) -> Typeset {
-  claim result.text.bytes == marks.split(note).flat_map(piece => rewrite(piece, rules).text.bytes)
+pub fn typeset_note(note: Str, rules: [Rule] = [], cap: Cap? = none) -> Typeset {
+  claim result.text.bytes
+    == marks.split(note).flat_map(piece => rewrite(piece, rules, cap).text.bytes)
   claim result.flags.size
-    == marks.split(note).count(piece => rewrite(piece, rules).problem is not none)
+    == marks.split(note).count(piece => rewrite(piece, rules, cap).problem is not none)
   spec pieces = marks.split(note)
   claim every at, piece in pieces {
-    if rewrite(piece, rules).problem is some(problem) {
+    if rewrite(piece, rules, cap).problem is some(problem) {
       any flag in result.flags { is_flag_for(flag, typed_text(pieces[..at]), piece, problem) }
     }
   }
@@ -26,19 +28,19 @@ pub fn typeset_note(note: Str, rules: [Rule] = []) -> Typeset {
   var text = "", flags = List<Flag>(), position = Position {}
   for done, piece in marks.split(note) {
     invariant flags.size
-      == pieces[..done].count(earlier => rewrite(earlier, rules).problem is not none)
+      == pieces[..done].count(earlier => rewrite(earlier, rules, cap).problem is not none)
     invariant is_at_end_of(position, typed_text(pieces[..done]))
 
     // Each unreadable mark so far has its own flag, at the place where it starts.
     invariant every at, earlier in pieces[..done] {
-      if rewrite(earlier, rules).problem is some(problem) {
+      if rewrite(earlier, rules, cap).problem is some(problem) {
         any flag in flags {
           is_flag_for(flag, typed_text(pieces[..at]), earlier, problem)
         }
       }
     }
 
-    outcome = rewrite(piece, rules)
+    outcome = rewrite(piece, rules, cap)
     text.add(outcome.text)
     if outcome.problem is some(problem) {
       flags.push(Flag { position, mark: piece.typed, problem })
@@ -51,15 +53,15 @@ pub fn typeset_note(note: Str, rules: [Rule] = []) -> Typeset {
   Typeset { text, flags }
 }
 
-fn rewrite(piece: marks.Piece, rules: [Rule]) -> Outcome {
+fn rewrite(piece: marks.Piece, rules: [Rule], cap: Cap?) -> Outcome {
   claim if not piece.is_mark { result.text == piece.typed and result.problem is none }
   claim if piece.is_mark {
-    (result.problem is not none) == (typeset_mark(piece.typed, rules) fails _)
+    (result.problem is not none) == (typeset_mark(piece.typed, rules, cap) fails _)
   }
 
   claim if piece.is_mark and marks.contents(piece.typed) is some(typed) {
-    (if typeset(typed, rules) returns text { result.text == text and result.problem is none })
-      and (if typeset(typed, rules) fails problem { result.problem == problem })
+    (if typeset(typed, rules, cap) returns text { result.text == text and result.problem is none })
+      and (if typeset(typed, rules, cap) fails problem { result.problem == problem })
   }
 
   claim if piece.is_mark and marks.contents(piece.typed) is none {
@@ -74,15 +76,15 @@ fn rewrite(piece: marks.Piece, rules: [Rule]) -> Outcome {
   }
 
   if not piece.is_mark { return Outcome { text: piece.typed } }
-  text = typeset_mark(piece.typed, rules) catch problem {
+  text = typeset_mark(piece.typed, rules, cap) catch problem {
     return Outcome { text: piece.typed, problem }
   }
 
   Outcome { text }
 }
 
-fn typeset_mark(mark: Str, rules: [Rule]) -> Text {
-  typeset(marks.contents(mark) else fail Problem.unclosed_mark, rules)
+fn typeset_mark(mark: Str, rules: [Rule], cap: Cap?) -> Text {
+  typeset(marks.contents(mark) else fail Problem.unclosed_mark, rules, cap)
 }
 
 fn Position.advance(edit self, passed: Str) {

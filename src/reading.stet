@@ -1,7 +1,8 @@
 // What a mark holds before anything is rounded, and the one step that rounds it.
+import ./comparison { is_equal }
 import ./number { Number }
 import ./quantity { Amount, Quantity }
-import ./rounding { Measurement, Uncertainty, is_rounding_of }
+import ./rounding { Cap, Measurement, Uncertainty, capped, is_rounding_of }
 import ./unit { Unit }
 
 pub type ExactAmount = single(Number) | range(Number, Number) | uncertain(Number, Uncertainty)
@@ -16,18 +17,36 @@ pub fn ExactAmount.shifted(self, places: Int) -> ExactAmount {
   }
 }
 
-pub fn Reading.rounded(take self) -> Quantity {
-  claim is_rounded_from(result, old self)
+pub fn Reading.rounded(take self, cap: Cap?) -> Quantity {
+  claim if cap is none { is_rounded_from(result, old self) }
 
-  Reading { amount: exact, unit } = take self
-  amount: Amount = match take exact {
+  Reading { amount, unit } = take self
+  Quantity { amount: if cap is some(most) { amount.capped(most) } else { amount.in_full() }, unit }
+}
+
+fn ExactAmount.in_full(take self) -> Amount {
+  match take self {
     :single(value) => :single(value)
-    :range(from, to) => :range(trim_zero(from, to), trim_zero(to, from))
+    :range(from, to) => range_of(from, to)
     :uncertain(value, uncertainty) => :uncertain(Measurement(value, uncertainty))
   }
-
-  Quantity { amount, unit }
 }
+
+fn ExactAmount.capped(self, cap: Cap) -> Amount {
+  match self {
+    :single(value) => :single(capped(value, cap))
+    :range(from, to) => capped_range(from, to, cap)
+    :uncertain(value, uncertainty) => :uncertain(Measurement(value, uncertainty))
+  }
+}
+
+fn capped_range(from: Number, to: Number, cap: Cap) -> Amount {
+  (short_from, short_to) = (capped(from, cap), capped(to, cap))
+  would_meet = is_equal(short_from, short_to) and not is_equal(from, to)
+  if would_meet { range_of(from, to) } else { range_of(short_from, short_to) }
+}
+
+fn range_of(from: Number, to: Number) -> Amount { :range(trim_zero(from, to), trim_zero(to, from)) }
 
 // A zero has no significant digits to keep, so it shows no more decimals than the range's other
 // end. Otherwise "0 Hz to 80 MHz" would start at 0.000000.

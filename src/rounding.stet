@@ -2,6 +2,9 @@
 import ./digit_values { nines_are_one_short, only_zeros_are_zero, ten_to, whole, whole_splits }
 import ./number { Digit, Number }
 
+// The most significant digits that a value is printed with. These limits come from the spec.
+pub type Cap = Int where 2 <= it <= 15
+
 pub type Uncertainty = Number where not it.is_zero() and not it.is_negative
 
 pub type Measurement { pub readonly value: Number, pub readonly uncertainty: Number }
@@ -12,12 +15,7 @@ pub type Measurement { pub readonly value: Number, pub readonly uncertainty: Num
 pub fn Measurement.new(value: Number, uncertainty: Uncertainty) -> Measurement {
   claim is_rounding_of(result, value, uncertainty)
 
-  place = uncertainty.place + max(uncertainty.digits.size - 2, 0)
-  var rounded = round_to(uncertainty, place)
-
-  // A carry makes 0.0996 into 0.100, which is one digit too many.
-  if rounded.digits.size > 2 { rounded = round_to(uncertainty, place + 1) }
-
+  rounded = capped(uncertainty, 2)
   Measurement { value: round_to(value, rounded.place), uncertainty: rounded }
 }
 
@@ -28,6 +26,18 @@ pub fn Measurement.shifted(self, places: Int) -> Measurement {
 // Whichever of the two has its first digit further to the left.
 pub fn Measurement.wider(self) -> Number {
   if @value.magnitude() >= @uncertainty.magnitude() { @value } else { @uncertainty }
+}
+
+pub fn capped(number: Number, cap: Cap) -> Number {
+  if number.digits.size > cap { round_to_digits(number, cap) } else { number }
+}
+
+fn round_to_digits(number: Number, count: Cap) -> Number {
+  place = number.magnitude() + 1 - count
+  rounded = round_to(number, place)
+
+  // A carry makes 0.0996 into 0.100, which is one digit too many.
+  if rounded.digits.size > count { round_to(number, place + 1) } else { rounded }
 }
 
 // Returns the nearest number that ends at `place`. A tie goes to the even digit.

@@ -4,20 +4,21 @@ import ./prefix_choice
 import ./printed
 import ./quantity { Quantity, is_same_quantity }
 import ./reader
+import ./rounding { Cap }
 import ./style
 import ./unit { Unit }
 import ./unit_choice { Rule, first_covering, has_same_digits, is_fit }
 
-pub fn typeset(typed: Str, rules: [Rule] = []) -> Text {
+pub fn typeset(typed: Str, rules: [Rule] = [], cap: Cap? = none) -> Text {
   spec parts = arrow.cut(typed)
 
   // What's before an arrow is flagged as if it were the whole mark.
   claim if reader.read(parts.0) fails problem { fails problem }
 
-  // With no arrow, whatever is read is printed, with the same values and significant digits. The
-  // first rule that covers it chooses its unit.
+  // With no arrow, whatever is read is rounded, and printed with those values and significant
+  // digits. The first rule that covers it chooses its unit.
   claim if parts.1 is none and reader.read(typed) returns reading {
-    quantity = reading.rounded()
+    quantity = reading.rounded(cap)
     succeeds
       and if first_covering(rules, quantity) is some(at) {
         shows_in(result.bytes, quantity, rules[at].unit)
@@ -29,7 +30,7 @@ pub fn typeset(typed: Str, rules: [Rule] = []) -> Text {
   // With one, it's printed in just that unit if that fits, and is flagged if not.
   claim if parts.1 is some(after) and arrow.unit_after(after) fails _ { fails }
   claim if parts.1 is some(after) and reader.read(parts.0) returns reading {
-    quantity = reading.rounded()
+    quantity = reading.rounded(cap)
     if arrow.unit_after(after) returns chosen {
       succeeds == (quantity.unit.factors.size > 0 and is_fit(chosen, quantity.unit))
         and if succeeds { shows_in(result.bytes, quantity, chosen) }
@@ -37,7 +38,7 @@ pub fn typeset(typed: Str, rules: [Rule] = []) -> Text {
   }
 
   (before_arrow, after_arrow) = arrow.cut(typed)
-  quantity = reader.read(before_arrow).rounded()
+  quantity = reader.read(before_arrow).rounded(cap)
   if after_arrow is some(after) {
     return style.write(unit_choice.by_arrow(quantity, arrow.unit_after(after)))
   }
@@ -59,6 +60,6 @@ spec fn shows_in(text: [u8], quantity: Quantity, chosen: Unit) -> Bool {
   }
 }
 
-pub proof fn a_style_changes_no_flag(typed: Str, one: [Rule], other: [Rule]) {
-  claim if typeset(typed, one) returns _ { not (typeset(typed, other) fails _) }
+pub proof fn a_style_changes_no_flag(typed: Str, one: [Rule], other: [Rule], cap: Cap?) {
+  claim if typeset(typed, one, cap) returns _ { not (typeset(typed, other, cap) fails _) }
 }
