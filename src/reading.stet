@@ -36,7 +36,7 @@ fn ExactAmount.capped(self, cap: Cap) -> Amount {
   match self {
     :single(value) => :single(capped(value, cap))
     :range(from, to) => capped_range(from, to, cap)
-    :uncertain(value, uncertainty) => :uncertain(Measurement(value, uncertainty))
+    :uncertain(value, uncertainty) => :uncertain(Measurement.capped(value, uncertainty, cap))
   }
 }
 

@@ -52,3 +52,41 @@ test "a zero end shows no more decimals than the capped one" {
   expect shown("0.00000-1.23456 V") == "0.00–1.23 V"
   expect shown("80.12345 MHz to 0 Hz") == "80.1–0.0 MHz"
 }
+
+test "an uncertainty is shortened to match its capped value" {
+  expect shown("12.345 +- 0.678 mJ") == "(12.3 ± 0.7) mJ"
+  expect shown("1.234(56) W") == "(1.23 ± 0.06) W"
+  expect shown("25.678 mJ +- 2%") == "(25.7 ± 0.5) mJ"
+  expect shown("-12.345 +- 0.96 mV") == "(−12.3 ± 1.0) mV"
+  expect shown("5.46 +- 0.27 W", 2) == "(5.5 ± 0.3) W"
+}
+
+test "it's the digits that a value would print with that count, and not those that were typed" {
+  expect shown("123.456 +- 12.345 mJ") == "(123 ± 12) mJ"
+  expect shown("12.3456 +- 12.345 mJ") == "(12 ± 12) mJ"
+  expect shown("5 +- 0.012") == "5.00 ± 0.01"
+  expect shown("0 +- 0.00012") == "0.00000 ± 0.00012"
+}
+
+test "a carry in the value moves the uncertainty's last place too" {
+  expect shown("9.996 +- 0.26 W") == "(10.0 ± 0.3) W"
+  expect shown("9.9996 +- 0.0749 W") == "(10.0 ± 0.1) W"
+}
+
+test "a value and its uncertainty are each rounded once, from what was typed" {
+  // By way of 12.35 ± 0.75, they would become 12.4 ± 0.8.
+  expect shown("12.3496 +- 0.749 mJ") == "(12.3 ± 0.7) mJ"
+  expect shown("(1.23496 +- 0.0749)e-2 J") == "(12.3 ± 0.7) mJ"
+
+  // By way of 0.50, this uncertainty would vanish.
+  expect shown("123.456 +- 0.501") == "123 ± 1"
+
+  // 2 % of 12.5 would be a tie, and go to 0.2.
+  expect shown("12.54 mJ +- 2%") == "(12.5 ± 0.3) mJ"
+}
+
+test "a value isn't capped if its uncertainty would vanish" {
+  typed = each("1064.23 +- 0.12 nm", "123.4 +- 0.5", "80 MHz +- 10 ppm", "9.996 +- 0.026 W")
+  expect shown(typed) == shown(typed, none)
+  expect shown("1064.23456 +- 0.123 nm -> nm") == "(1064.23 ± 0.12) nm"
+}

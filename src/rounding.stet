@@ -19,6 +19,21 @@ pub fn Measurement.new(value: Number, uncertainty: Uncertainty) -> Measurement {
   Measurement { value: round_to(value, rounded.place), uncertainty: rounded }
 }
 
+// A value that would have more than `cap` digits is rounded to that many, and its uncertainty ends
+// where it does. Both are rounded afresh, since rounding twice can miss the nearest number.
+pub fn Measurement.capped(value: Number, uncertainty: Uncertainty, cap: Cap) -> Measurement {
+  in_full = Measurement(value, uncertainty)
+  if in_full.value.digits.size <= cap { return in_full }
+
+  short_value = round_to_digits(value, cap)
+  short_uncertainty = round_to(uncertainty, short_value.place)
+
+  // An uncertainty must never vanish, so 1064.2 ± 0.1 keeps its digits.
+  if short_uncertainty.is_zero() { return in_full }
+
+  Measurement { value: short_value, uncertainty: short_uncertainty }
+}
+
 pub fn Measurement.shifted(self, places: Int) -> Measurement {
   Measurement { value: @value.shifted(places), uncertainty: @uncertainty.shifted(places) }
 }
