@@ -7,10 +7,11 @@ import tempfile
 MILLION = 1_000_000
 
 
-def check(note, expected, flags=0, style=None):
+def check(note, expected, flags=0, style=None, digits=None):
     with tempfile.NamedTemporaryFile("w", encoding="utf-8") as file:
         print(style or "", file=file, flush=True)
         command = [os.environ["PROGRAM"], *(["--style", file.name] if style else [])]
+        command += ["--digits", str(digits)] if digits else []
         run = subprocess.run(command, input=note.encode(), capture_output=True, timeout=60)
     assert run.returncode == (1 if flags else 0), (note[:40], run.returncode, run.stderr[-300:])
     assert run.stdout.decode().replace("\u00a0", " ") == expected, note[:40]
@@ -41,3 +42,9 @@ many_lines = "".join(f"{low}-{low + 1} nm\n" for low in range(100_000))
 check("[[99.999 um]]", "99999 nm", style=many_lines)
 check("[[1.030 um]]\n" * 100_000, "1030 nm\n" * 100_000, style="1-2 nm\n" * 20 + "200-3000 nm")
 check(f"[[3.{'0' * MILLION}1 um]]", f"3.{'0' * MILLION}1 µm", style=f"200-3000.{'0' * MILLION} nm")
+
+check("[[0.123456789 J/cm2]]\n" * 100_000, "123 mJ/cm²\n" * 100_000, digits=3)
+check(f"[[0.{'9' * MILLION} J]]", "1.00 J", digits=3)
+check(f"[[1.245{'0' * MILLION}1 ± 0.025{'0' * MILLION}1 W]]", "(1.25 ± 0.03) W", digits=3)
+check(f"[[1-1.{'0' * MILLION}1 W]]", f"1–1.{'0' * MILLION}1 W", digits=15)
+check("[[1e999 ± 1e-999]]", f"1{'0' * 999}.{'0' * 999} ± 0.{'0' * 998}1", digits=2)

@@ -329,6 +329,46 @@ def draw_points():
     return typed, check_uncertain, (unit, value, Decimal(second))
 
 
+def draw_close_pair(shape):
+    """The ends are equal or nearly so, or the uncertainty is near the value's last digits."""
+    unit = type_unit(shape)
+    value = Decimal(f"{rng.choice('+-')}{rng.choice('19')}.{type_digits()}")
+    step = Decimal(f"{rng.choice('459')}.{type_digits()}").scaleb(-rng.randint(1, 16))
+    if rng.random() < 0.5:
+        check, sign, other = check_uncertain, "±", step
+    else:
+        check, sign, other = check_range, "to", value + step * rng.randint(-1, 1)
+    facts = (unit, value.scaleb(unit.scale), other.scaleb(unit.scale))
+    return f"({value:f} {sign} {other:f}) {unit.text}", check, facts
+
+
+def digit_count(number):
+    return len(number.as_tuple().digits)
+
+
+def capped_numbers(cap, check, numbers):
+    to_cap = Context(prec=cap, rounding=ROUND_HALF_EVEN).plus
+    if check is not check_uncertain:
+        short = [to_cap(number) for number in numbers]
+        return short if len(set(short)) == len(set(numbers)) else numbers
+
+    value, uncertainty = numbers
+    if digit_count(rounded(value, uncertainty)[0]) <= cap:
+        return numbers
+    value = to_cap(value)
+    value = value.quantize(Decimal(1).scaleb(value.adjusted() + 1 - cap))
+    uncertainty = uncertainty.quantize(value, ROUND_HALF_EVEN)
+    return [value, uncertainty] if uncertainty != 0 else numbers
+
+
+def with_cap(cap, typed, check, facts):
+    """The cap comes before any choice of unit, so the checks take its numbers as the typed ones."""
+    if not check:
+        return typed, None, facts
+    unit, *numbers = facts
+    return typed, check, (unit, *capped_numbers(cap, check, numbers))
+
+
 def shape_of(unit):
     return [(base, power) for _, base, power in unit.factors]
 
@@ -434,9 +474,28 @@ def draw_some(count, shapes):
     return [rng.choice([*DRAWS])(shape) for shape in rng.choices(shapes, k=count)]
 
 
-def check_style(shapes):
+def check_cap(cap):
+    """Returns how many quantities it changed."""
+    drawn = draw_some(1_500, SHAPES + LEVELS)
+    drawn += [draw_close_pair(rng.choice(SHAPES)) for _ in range(1_000)]
+    lines = check_drawn([with_cap(cap, *case) for case in drawn], ["--digits", str(cap)])
+    in_full = typeset([typed for typed, check, _ in drawn if check])
+    changed = [(full, line) for full, line in zip(in_full, lines) if full != line]
+    for full, line in changed:
+        assert most_digits(line) <= cap < most_digits(full), f"at {cap}, {full} became {line}"
+    return len(changed)
+
+
+def most_digits(line):
+    numbers = re.findall(r"[0-9.]+", line.replace("×\u00a010", ""))
+    return max(digit_count(Decimal(number)) for number in numbers)
+
+
+def check_style(shapes, cap=None):
     """Returns how many quantities a line with limits covered."""
-    drawn = draw_some(400, shapes)
+    drawn, options = draw_some(400, shapes), []
+    if cap:
+        drawn, options = [with_cap(cap, *case) for case in drawn], ["--digits", str(cap)]
     style = [draw_line([case for case in drawn if case[1]]) for _ in range(12)]
     styled, covered = [with_arrow(*case) for case in drawn[:50]], 0
     for typed, check, facts in drawn:
@@ -449,7 +508,7 @@ def check_style(shapes):
 
     with tempfile.NamedTemporaryFile("w", encoding="utf-8") as file:
         print(*(typed for typed, _, _ in style), sep="\n", file=file, flush=True)
-        check_drawn(styled, ["--style", file.name])
+        check_drawn(styled, ["--style", file.name, *options])
     return covered
 
 
@@ -467,3 +526,9 @@ for line, again in zip(lines, marked_again):
 check_drawn([with_arrow(*case) for case in draw_some(20_000, SHAPES + LEVELS + SOLE_UNITS)])
 covered = sum(check_style([shape, rng.choice(SHAPES)]) for shape in (SHAPES + LEVELS) * 4)
 assert covered > 2_000, f"limits covered only {covered} quantities, which is too few to test them"
+
+for cap in range(2, 16):
+    changed = check_cap(cap)
+    assert changed > 100, f"a cap of {cap} changed only {changed} quantities, which is too few"
+covered = sum(check_style([shape, rng.choice(SHAPES)], rng.randint(2, 5)) for shape in SHAPES * 2)
+assert covered > 500, f"limits covered only {covered} capped quantities, which is too few"
