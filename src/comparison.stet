@@ -5,6 +5,8 @@ import ./rounding { round_to }
 
 // They may have different digits, as 1.5 and 1.50 do.
 pub fn is_equal(left: Number, right: Number) -> Bool {
+  claim result == has_same_value(left, right)
+
   left.is_negative == right.is_negative and is_at_most(left, right) and is_at_most(right, left)
 }
 
@@ -23,6 +25,13 @@ fn are_digits_at_most(left: Digits, right: Digits) -> Bool {
   proof longer_is_larger(right, left)
   proof first_difference_decides(left, right)
   if left.size == right.size { left <= right } else { left.size < right.size }
+}
+
+pub spec fn has_same_value(left: Number, right: Number) -> Bool {
+  place = min(left.place, right.place)
+  left.is_negative == right.is_negative
+    and whole(left.digits) * ten_to(left.place - place)
+      == whole(right.digits) * ten_to(right.place - place)
 }
 
 // Each list of digits ends at its own place.

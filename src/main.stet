@@ -47,6 +47,11 @@ fn main() -> u8 {
 
   claim if read_style failed _ { result == 2 and io.printed() == "".bytes }
 
+  // It's capped as the command line says.
+  claim before typeset_note(_, _, cap) {
+    last cli.read<Options> returned options and cap == options.digits
+  }
+
   // Unless the output fails, it's just the typeset note, and each flag gets a line.
   claim (result == 3) == (io.with_stdout failed _)
   claim every typeset_note returned typeset {

@@ -69,3 +69,13 @@ pub spec fn has_same_bases(a: Unit, b: Unit) -> Bool {
     a.factors[at].base == b.factors[at].base and a.factors[at].power == b.factors[at].power
   }
 }
+
+// The significant digits of its longest number.
+pub spec fn most_digits(amount: Amount) -> Int {
+  match amount {
+    :single(value) => value.digits.size
+    :range(from, to) => max(from.digits.size, to.digits.size)
+    :uncertain(measurement) =>
+      max(measurement.value.digits.size, measurement.uncertainty.digits.size)
+  }
+}

@@ -316,14 +316,15 @@ spec fn is_range_of(reading: Reading, first: Term, second: Term) -> Bool {
 
 // The second is a share of the first, or else both are put in one unit.
 spec fn is_measurement_of(reading: Reading, first: Term, second: Term) -> Bool {
-  reading.unit == shared_unit(first, second)
-    and reading.amount is :uncertain(value, uncertainty)
-    and is_kept(first, value, reading.unit)
-    and if tolerance.share_exponent(first.unit, second.unit) is some(exponent) {
-      tolerance.is_share(uncertainty, value, second.number.shifted(exponent))
-    } else {
-      is_kept(second, uncertainty, reading.unit)
-    }
+  reading.unit == shared_unit(first, second) and any value: Number, uncertainty: Number {
+    is_uncertain(reading.amount, value, uncertainty)
+      and is_kept(first, value, reading.unit)
+      and if tolerance.share_exponent(first.unit, second.unit) is some(exponent) {
+        tolerance.is_share(uncertainty, value, second.number.shifted(exponent))
+      } else {
+        is_kept(second, uncertainty, reading.unit)
+      }
+  }
 }
 
 spec fn is_uncertain(amount: ExactAmount, value: Number, uncertainty: Number) -> Bool {

@@ -22,6 +22,11 @@ pub fn Measurement.new(value: Number, uncertainty: Uncertainty) -> Measurement {
 // A value that would have more than `cap` digits is rounded to that many, and its uncertainty ends
 // where it does. Both are rounded afresh, since rounding twice can miss the nearest number.
 pub fn Measurement.capped(value: Number, uncertainty: Uncertainty, cap: Cap) -> Measurement {
+  claim is_capping_of(result, Measurement(value, uncertainty), value, uncertainty, cap)
+
+  // Capped or not, each is the nearest number to the one that was typed.
+  claim is_rounded(result.value, value) and is_rounded(result.uncertainty, uncertainty)
+
   in_full = Measurement(value, uncertainty)
   if in_full.value.digits.size <= cap { return in_full }
 
@@ -44,10 +49,15 @@ pub fn Measurement.wider(self) -> Number {
 }
 
 pub fn capped(number: Number, cap: Cap) -> Number {
+  claim is_capped(result, number, cap)
+
   if number.digits.size > cap { round_to_digits(number, cap) } else { number }
 }
 
 fn round_to_digits(number: Number, count: Cap) -> Number {
+  require not number.is_zero()
+  claim is_rounded_to_digits(result, number, count)
+
   place = number.magnitude() + 1 - count
   rounded = round_to(number, place)
 
@@ -119,6 +129,43 @@ pub spec fn is_rounding_of(rounded: Measurement, value: Number, uncertainty: Num
   is_rounded(rounded.value, value)
     and is_rounded(rounded.uncertainty, uncertainty)
     and rounded.uncertainty.digits.size == min(uncertainty.digits.size, 2)
+    and is_capped(rounded.uncertainty, uncertainty, 2)
+}
+
+// `in_full` is the measurement with no cap.
+pub spec fn is_capping_of(
+  shown: Measurement,
+  in_full: Measurement,
+  value: Number,
+  uncertainty: Number,
+  cap: Int,
+) -> Bool {
+  if in_full.value.digits.size <= cap { return shown == in_full }
+
+  (is_rounded_to_digits(shown.value, value, cap) and is_rounded(shown.uncertainty, uncertainty))
+    or (shown == in_full and any short: Number {
+      is_rounded_to_digits(short, value, cap) and vanishes_at(short.place, uncertainty)
+    })
+}
+
+spec fn vanishes_at(place: Int, number: Number) -> Bool {
+  place > number.place and is_nearest(0, ten_to(place - number.place), whole(number.digits))
+}
+
+pub spec fn is_capped(shown: Number, exact: Number, cap: Int) -> Bool {
+  if exact.digits.size <= cap { shown == exact } else { is_rounded_to_digits(shown, exact, cap) }
+}
+
+// It ends at the exact number's `count`th digit, or one earlier if a carry there would add a digit.
+spec fn is_rounded_to_digits(rounded: Number, exact: Number, count: Int) -> Bool {
+  place = exact.place + exact.digits.size - count
+  has_carry = any long: Number {
+    long.place == place and is_rounded(long, exact) and long.digits.size > count
+  }
+
+  is_rounded(rounded, exact)
+    and rounded.digits.size == count
+    and (rounded.place == place or (rounded.place == place + 1 and has_carry))
 }
 
 // No number that ends at the same place is nearer to the exact one.

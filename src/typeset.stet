@@ -2,7 +2,7 @@
 import ./arrow
 import ./prefix_choice
 import ./printed
-import ./quantity { Quantity, is_same_quantity }
+import ./quantity { Quantity, is_same_quantity, most_digits }
 import ./reader
 import ./rounding { Cap }
 import ./style
@@ -62,4 +62,16 @@ spec fn shows_in(text: [u8], quantity: Quantity, chosen: Unit) -> Bool {
 
 pub proof fn a_style_changes_no_flag(typed: Str, one: [Rule], other: [Rule], cap: Cap?) {
   claim if typeset(typed, one, cap) returns _ { not (typeset(typed, other, cap) fails _) }
+}
+
+pub proof fn a_cap_changes_no_flag(typed: Str, rules: [Rule], one: Cap?, other: Cap?) {
+  claim if typeset(typed, rules, one) returns _ { not (typeset(typed, rules, other) fails _) }
+}
+
+pub proof fn a_cap_changes_nothing_within_it(typed: Str, rules: [Rule], cap: Cap) {
+  claim if typeset(typed, rules) returns in_full and typeset(typed, rules, cap) returns text {
+    if reader.read(arrow.cut(typed).0) returns reading and reading.rounded(none) returns quantity {
+      text == in_full or most_digits(quantity.amount) > cap
+    }
+  }
 }
