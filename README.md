@@ -83,6 +83,25 @@ The limits are inclusive, and a quantity's sign is ignored. Both ends of a range
 
 The first line that covers a quantity chooses its unit, and an arrow outranks the style. If no line covers it, the command picks the prefix. If the style can't be read, or has a line of any other form, nothing is printed, and the first such line is reported as `house.txt:4:` and the reason.
 
+## Capping the digits
+
+`--digits N` rounds numbers that were pasted from a spreadsheet or a meter. N is a whole number from 2 to 15, and any other prints nothing and exits with 2.
+
+    $ echo 'A fluence of [[0.123456789 J/cm2]].' | out/measures --digits 3
+    A fluence of 123 mJ/cm².
+
+| Typed | With `--digits 3` | Why |
+|-|-|-|
+| `[[1.245 W]]` | 1.24 W | A value with more than N significant digits is rounded to N, and a tie goes to the even digit |
+| `[[9.996 W]]` | 10.0 W | A carry adds no digit |
+| `[[1.5 W]]` | 1.5 W | What has N digits or fewer prints as it does with no cap |
+| `[[10.456-20.5 ns]]` | 10.5–20.5 ns | Each end of a range is capped on its own |
+| `[[799.6-800.4 nm]]` | 799.6–800.4 nm | Neither is, if that would make two different ends equal |
+| `[[12.345 +- 0.678 mJ]]` | (12.3 ± 0.7) mJ | A value that would print with more than N digits is capped, and its uncertainty is shortened to match |
+| `[[123.42 +- 0.12 mJ]]` | (123.42 ± 0.12) mJ | It isn't capped if its uncertainty would round to zero |
+
+Each number is rounded once, from what you typed. The prefix, the arrow and the style then work on the rounded numbers. So `[[1064 nm]]` prints as 1.06 µm, even under the line `200-3000 nm`, and `[[1.064 um -> nm]]` as 1.06 × 10³ nm.
+
 ## Marks that could mean two things
 
 **A power of ten that's typed once.** A range or an uncertainty is flagged if its first number isn't zero and has neither a unit nor a power of ten of its own, and its second has a power of ten. That holds for `e`, `E` and `x 10^`, inside brackets, and with no unit at all. Put the power after brackets, or give the first number its own power or unit.
@@ -145,21 +164,23 @@ The first line that covers a quantity chooses its unit, and an arrow outranks th
 Proved, for every input on which the program doesn't panic or run forever:
 - **The note.** A mark starts at each `[[` that opens one, and ends at its first `]]` if it closes before another `[[`. Each mark that can be read is replaced by its typeset text. All else is unchanged and in order. Each unreadable mark gets one flag, with its line and column.
 - **The command.** Unless its output fails, it prints just the typeset note, writes a line for each flag, and exits with 1 if there are any and 0 if not. The wording of that line is only tested. If the style can't be read, it prints nothing and exits with 2.
-- **From the numbers that were read to a quantity.** A value or an end of a range keeps its sign, significant digits and value, even if the two ends were typed with different prefixes. An end that's zero stays zero, but may lose decimals. A power of ten after brackets is for both numbers, and a share such as 2 % is multiplied out exactly.
-- **Rounding.** A value and its uncertainty end at the same decimal place. Each is the nearest number at that place, with a tie going to the even digit. The uncertainty is never zero. It has two significant digits, or one if it had only one.
+- **From the numbers that were read to a quantity.** With no cap, a value or an end of a range keeps its sign, significant digits and value, even if the two ends were typed with different prefixes. An end that's zero stays zero, but may lose decimals. A power of ten after brackets is for both numbers, and a share such as 2 % is multiplied out exactly.
+- **Rounding.** A value and its uncertainty end at the same decimal place. Each is the nearest number at that place, with a tie going to the even digit. The uncertainty is never zero. With no cap, it has two significant digits, or one if it had only one.
+- **A cap.** Each number that it shortens is the nearest, at its last place, to the one that was read, and a capped value has exactly N significant digits. A longer value is left uncapped only where two different ends of a range would be equal, or its uncertainty would round to zero. A quantity whose numbers have N significant digits or fewer with no cap prints just the same with one. A cap never changes which marks are flagged.
 - **From that quantity to the printed text.** Whatever prefix is chosen, and whatever the unit's power, the printed digits, power of ten and unit come to the same sign, significant digits and value. A value and its uncertainty are printed with as many decimals as each other, and both ends of a range with the same unit. Unless you choose the unit, only the first unit's prefix can change, and only if it takes one.
 - **A unit that you choose.** A quantity with an arrow is printed in exactly the arrow's unit if that fits, and is flagged if not. One with no arrow is printed in exactly the unit of the first line of the style that covers it. Either way it keeps its sign, significant digits and value, whichever prefixes change and whatever their powers. A lone zero stays zero, but may lose decimals.
 - **Which line covers a quantity.** Its limits are compared exactly. Given the same value and digits, the prefixes that you typed never decide it, decibel levels aside. A style never changes which marks are flagged.
 - **A doubtful power of ten.** However two numbers are joined, the mark is never read if the first isn't zero, has no unit and is typed in plain digits, and the second has a power of ten with digits in front of it. Nor is an uncertainty read if the first has such a power and the second is in plain digits, unless each has a unit.
 - **A percentage on a pure number.** An uncertainty with no brackets is never read if its only unit is the second number's %, ppm or ppb, and the first isn't zero and, ignoring its sign, is no larger than the second.
+- **A level in two units.** A range or an uncertainty in a level is never read if its two numbers have different prefixes.
 - **Digits alone.** A mark that holds nothing but the digits 0 to 9 stays as typed, and is flagged.
 
 The proofs start from the numbers and units that the reader picks out of a mark, and they take the tables of prefixes and units as given. So these are only tested:
 - Reading each number, unit and power of ten, in all their spellings, and telling a range from an uncertainty.
-- Reading the unit after an arrow and the lines of a style, and reporting a bad line.
+- Reading the unit after an arrow and the lines of a style, and reporting a bad line or a bad `--digits`.
 - Which units are levels, which tolerances are a share of the value, and what %, ppm and ppb stand for.
 - The other marks that could mean two things, such as `100 +- 2% mJ` and `100 +- 2% cm-1`, and that no clear mark is flagged.
-- The tables, which prefix reads best, and when a power of ten or "to" is written.
+- The tables, which prefix reads best, how many decimals a range's zero end shows, and when a power of ten or "to" is written.
 - That no note makes the program panic or hang. A few things are checked as it runs, such as that arithmetic doesn't overflow and that a whole number isn't written with zeros that it doesn't have, and it would panic if one failed.
 
-Besides the examples, test/rules.py gives the built program about 70,000 random values, ranges, uncertainties and tolerances, in every unit but the degree of angle. It checks their digits against exact arithmetic, their prefixes against NOTES.md, and that the doubtful ones are flagged. It does the same for about 50,000 more with arrows and random styles. test/large.py runs notes and styles of several megabytes.
+Besides the examples, test/rules.py gives the built program about 70,000 random values, ranges, uncertainties and tolerances, in every unit but the degree of angle. It checks their digits against exact arithmetic, their prefixes against NOTES.md, and that the doubtful ones are flagged. It does the same for about 50,000 more with arrows and random styles, and about 45,000 under caps from 2 to 15. test/large.py runs notes and styles of several megabytes.
