@@ -161,26 +161,31 @@ Each number is rounded once, from what you typed. The prefix, the arrow and the 
 
 ## What's proved, and what's tested
 
-Proved, for every input on which the program doesn't panic or run forever:
-- **The note.** A mark starts at each `[[` that opens one, and ends at its first `]]` if it closes before another `[[`. Each mark that can be read is replaced by its typeset text. All else is unchanged and in order. Each unreadable mark gets one flag, with its line and column.
-- **The command.** Unless its output fails, it prints just the typeset note, writes a line for each flag, and exits with 1 if there are any and 0 if not. The wording of that line is only tested. If the style can't be read, it prints nothing and exits with 2.
-- **From the numbers that were read to a quantity.** With no cap, a value or an end of a range keeps its sign, significant digits and value, even if the two ends were typed with different prefixes. An end that's zero stays zero, but may lose decimals. A power of ten after brackets is for both numbers, and a share such as 2 % is multiplied out exactly.
-- **Rounding.** A value and its uncertainty end at the same decimal place. Each is the nearest number at that place, with a tie going to the even digit. The uncertainty is never zero. With no cap, it has two significant digits, or one if it had only one.
-- **A cap.** Each number that it shortens is the nearest, at its last place, to the one that was read, and a capped value has exactly N significant digits. A longer value is left uncapped only where two different ends of a range would be equal, or its uncertainty would round to zero. A quantity whose numbers have N significant digits or fewer with no cap prints just the same with one. A cap never changes which marks are flagged.
-- **From that quantity to the printed text.** Whatever prefix is chosen, and whatever the unit's power, the printed digits, power of ten and unit come to the same sign, significant digits and value. A value and its uncertainty are printed with as many decimals as each other, and both ends of a range with the same unit. Unless you choose the unit, only the first unit's prefix can change, and only if it takes one.
-- **A unit that you choose.** A quantity with an arrow is printed in exactly the arrow's unit if that fits, and is flagged if not. One with no arrow is printed in exactly the unit of the first line of the style that covers it. Either way it keeps its sign, significant digits and value, whichever prefixes change and whatever their powers. A lone zero stays zero, but may lose decimals.
-- **Which line covers a quantity.** Its limits are compared exactly. Given the same value and digits, the prefixes that you typed never decide it, decibel levels aside. A style never changes which marks are flagged.
-- **A doubtful power of ten.** However two numbers are joined, the mark is never read if the first isn't zero, has no unit and is typed in plain digits, and the second has a power of ten with digits in front of it. Nor is an uncertainty read if the first has such a power and the second is in plain digits, unless each has a unit.
-- **A percentage on a pure number.** An uncertainty with no brackets is never read if its only unit is the second number's %, ppm or ppb, and the first isn't zero and, ignoring its sign, is no larger than the second.
-- **A level in two units.** A range or an uncertainty in a level is never read if its two numbers have different prefixes.
-- **Digits alone.** A mark that holds nothing but the digits 0 to 9 stays as typed, and is flagged.
+The proofs start from the numbers and units that the program picks out of a mark. That it picks out what you typed is only tested.
 
-The proofs start from the numbers and units that the reader picks out of a mark, and they take the tables of prefixes and units as given. So these are only tested:
-- Reading each number, unit and power of ten, in all their spellings, and telling a range from an uncertainty.
-- Reading the unit after an arrow and the lines of a style, and reporting a bad line or a bad `--digits`.
-- Which units are levels, which tolerances are a share of the value, and what %, ppm and ppb stand for.
-- The other marks that could mean two things, such as `100 +- 2% mJ` and `100 +- 2% cm-1`, and that no clear mark is flagged.
-- The tables, which prefix reads best, how many decimals a range's zero end shows, and when a power of ten or "to" is written.
+Proved, for every input on which the program doesn't panic or run forever:
+- **The note.** Every mark is found. Each one that can be read is replaced by its typeset text, and all else is unchanged and in order. Each unreadable mark gets one flag, with its line and column.
+- **The command.** Once it has read the note, and unless its output fails, it prints just the typeset note, writes a line for each flag, and exits with 1 if there are any and 0 if not. If the style can't be read, it prints nothing and exits with 2.
+- **Your numbers, before rounding.** In a mark with no round brackets on its numbers, each keeps its sign, significant digits and value, even if two were typed with different prefixes. A share such as 2 % is multiplied out exactly. With no cap, only a value with an uncertainty is then rounded.
+- **Rounding.** A value and its uncertainty end at the same decimal place. Each is the nearest number at that place, with a tie going to the even digit. The uncertainty is never zero. With no cap, it has two significant digits, or one if it had only one.
+- **A cap.** Each number that `--digits N` shortens is rounded once, to the nearest, and a capped value has exactly N significant digits. A longer value is left uncapped only where two different ends of a range would be equal, or its uncertainty would round to zero. A quantity whose numbers print with N significant digits or fewer without a cap prints just the same with one.
+- **Prefixes and printing.** Once a quantity is rounded, it's printed with the same sign, significant digits and value, whichever prefixes change and whatever their powers. A zero stays zero, but may lose decimals. A value and its uncertainty are printed with as many decimals as each other, and both ends of a range with the same unit.
+- **The unit.** A quantity with an arrow is printed in exactly the arrow's unit if that fits, and is flagged if not. One with no arrow is printed in exactly the unit of the first line of the style that covers it. Otherwise, only the first prefix above the slash can change, and a unit that takes no prefix never gets one.
+- **Which line covers a quantity.** A line's limits are compared exactly. Given the same value and digits, the prefixes that you typed never decide the line, decibel levels aside.
+- **Flags.** Neither a style nor a cap changes which marks are flagged. These always stay as typed, and are flagged:
+  - Two numbers such as `2-3e14 W`. The first isn't zero and has no unit or power of ten, and the second has digits and then a power of ten.
+  - An uncertainty such as `1.5e-3 +- 0.2 J`. The value has digits and then a power of ten, the uncertainty has no power, and they don't each have a unit.
+  - An uncertainty such as `1.45 +- 2%`, with no brackets. Its only unit is the second number's %, ppm or ppb, and the first isn't zero and, ignoring its sign, is no larger than the second.
+  - A level whose two numbers have different prefixes, such as `-140 dBc/Hz to -110 dBc/kHz`.
+  - A mark that holds nothing but the digits 0 to 9.
+
+Only tested:
+- Reading each number, sign, unit and power of ten, in all their spellings, telling a range from an uncertainty, and that no part of a mark is ignored.
+- Numbers with round brackets, as in `(2-3)e14` and `1.234(56)e-3`: that both are kept, and that a power of ten after the brackets is for both. Their rounding and printing are proved.
+- Reading the unit after an arrow and the lines of a style, opening the file that you name, refusing a bad line or a bad `--digits`, and the wording of each message.
+- The tables of prefixes and units, which units are levels, which tolerances are a share of the value, and what %, ppm and ppb stand for.
+- That the other marks under "Marks that could mean two things" are flagged, and that clear marks aren't. REVIEWS.md lists some marks that are misread or needlessly flagged.
+- Which prefix reads best, how many decimals a range's zero end shows, and when a power of ten or "to" is written.
 - That no note makes the program panic or hang. A few things are checked as it runs, such as that arithmetic doesn't overflow and that a whole number isn't written with zeros that it doesn't have, and it would panic if one failed.
 
 Besides the examples, test/rules.py gives the built program about 70,000 random values, ranges, uncertainties and tolerances, in every unit but the degree of angle. It checks their digits against exact arithmetic, their prefixes against NOTES.md, and that the doubtful ones are flagged. It does the same for about 50,000 more with arrows and random styles, and about 45,000 under caps from 2 to 15. test/large.py runs notes and styles of several megabytes.
