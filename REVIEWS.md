@@ -46,3 +46,44 @@ Each of these follows the rules as they're written, and has no flag, but could p
 | `[[99.99 %]]`, with `--digits 3` | 100 % | A mirror that still isn't perfect |
 
 NOTES.md's open question still stands: `--digits 3` leaves `[[1064.23 +- 0.12 nm]]` at six digits, with no flag.
+
+## 2027-01-07, second review, at 1e6aa8f
+
+The code hasn't changed since the review above, so its three bugs are still there.
+
+### What I tried
+- About 190 marks by hand, mostly on units: fractional powers, names in place of symbols, the shorthand of optics and of drawings, and zeros from a spreadsheet.
+- 300,000 marks built from a known quantity, with up to three units in a random mix of spellings, as values, ranges, uncertainties and arrows. Each that was read printed as its plainest spelling does, apart from `deg F`, which is rightly °F. Bug 3 came from those that were flagged. The release build and tmp/main agreed on all of them.
+- 250,000 printed quantities, put back between marks. Each was read, and printed the same again.
+- Repeated options, odd file names, a style or note from a pipe, input that arrives in pieces, and slow or non-blocking readers of the output and of 200,000 flags. No text or flag was lost. A note of 300 MB took 6 s.
+
+### Bugs, worst first
+1. **A unit with a negative fractional power is printed as a range, with no flag.**
+   - Input: `echo '[[3 pW Hz-0.5]] [[10 J cm-2 ns-0.5]]' | tmp/main`
+   - Right answer: a flag on each, as for `3 pW Hz^-0.5`, `3 pW Hz-1/2` and `3 pW/Hz0.5`. These are a detector's noise per √Hz and a damage threshold per √ns, typed in the same way as `W cm-2`. NOTES.md says that a unit's power is a whole number, and README.md that a mark that could mean two things is flagged. (`1 ns-2.5 ns`, with a unit on each end, is read rightly.)
+   - It printed `3–0.5 pW·Hz` and `10–0.5 J·ns/cm²`, and exited with 0.
+2. **A stray space after the prefix m isn't flagged if the unit is spelled out.**
+   - Input: `echo '[[1500 m Joules]] [[5 m Watts]]' | tmp/main`
+   - Right answer: a flag on each. NOTES.md says that `5 m W` is flagged since it could mean two things, and README.md that names work too. `1500 m J`, `5 m sec` and `5 m Ohms` are all flagged.
+   - It took the m for metres, printed `1.500 km·J` and `5 m·W`, and exited with 0.
+3. **A mark is flagged if `deg C-1` follows a power that's typed with a hyphen.**
+   - Input: `echo '[[1.4 W m-1 deg C-1]]' | tmp/main`
+   - Right answer: 1.4 W/(m·°C). NOTES.md says that the `-1` of `m-1` is a power unless a unit with a positive power follows, and this one's is negative. `1.4 W m-1 degC-1` and `1.4 W deg C-1 m-1` are read.
+   - It flagged the mark with `the two units differ by more than their prefixes`, though it has only one unit. The same goes for `° C`, `deg F` and `degrees Celsius`.
+
+### For the owner to decide
+Each of these follows the rules as they're written, and has no flag.
+
+| Typed | Printed | What was likely meant |
+|-|-|-|
+| `[[1200 g/mm]]` or `[[1200 l/mm]]` | 1.200 kg/mm, 1200 L/mm | A grating's grooves or lines per millimetre |
+| `[[1500 g]]`, `[[6328 A]]` or `[[100 krad]]` | 1.500 kg, 6.328 kA, 1.00 × 10⁵ rad | A shock rating, ångströms, and a radiation dose |
+| `[[4.7 K Ohm]]` | 4.7 K·Ω | 4.7 kΩ |
+| `[[10 ns PW]]` or `[[25.4 mm h7]]` | 10 ns·PW, 25.4 mm·h⁷ | A pulse width, and a shaft's tolerance class |
+| `[[40 dB uV to 20 dB mV]]` | 4.0 × 10¹ dB·µV to 2.0 × 10⁴ dB·µV | Levels with different prefixes, which the ticket wants flagged |
+| `[[400....700 nm]]`, with a dot too many | 400–0.700 nm | 400–700 nm |
+| `[[0.000000 %]]`, from a spreadsheet | 0 × 10⁻⁶ % | 0 % |
+| `[[1064.9-1065.1 nm]]`, with `--digits 3` | 1.06–1.07 µm | A band that's 0.2 nm wide, and not 10 nm |
+
+- A style is dropped with no warning in two cases. Of two `--style` options, only the last counts. And a style file whose lines end in a bare carriage return is one line, so all of it is ignored if it starts with a comment.
+- `[[100 ppm +- 10%]]` is flagged, though `[[100 ppm/K +- 10%]]` is read. That's safe, but NOTES.md doesn't list it among the tolerances that aren't a share.
