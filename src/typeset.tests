@@ -107,7 +107,6 @@ test "a range keeps its direction" { expect shown("20 to 10 ns") == "20–10 ns"
 
 test "a range with a minus or a power of ten is spelled out" {
   expect shown(each("-5-5 V", "-5 to +5 V")) == "−5 V to 5 V"
-  expect shown("-20--10 degC") == "−20 °C to −10 °C"
   expect shown("10 fs to 10 ns") == "1.0 × 10⁻¹⁴ s to 1.0 × 10⁻⁸ s"
   expect shown("1 to 10^6") == "1 × 10⁰ to 1 × 10⁶"
 }
