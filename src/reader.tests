@@ -23,3 +23,39 @@ test "a range with one dash, or with its minus set apart, is read" {
   expect shown("-40-85 degC") == "−40 °C to 85 °C"
   expect shown("400-700 nm") == "400–700 nm"
 }
+
+const dashes = ["-", "−", "–", "—", "\u{2010}", "\u{2011}"]
+const spaces = ["", " ", "\u{a0}", "\r\n  "]
+
+// Every way to give two ends their units, brackets and an arrow.
+fn marks_of(first: Str, sign: Str, second: Str) -> List<Text> {
+  ends = "{first}{sign}{second}"
+  marks: List<Text> = [
+    ends,
+    "{ends} mm",
+    "({ends}) mm",
+    "({ends})e3 mm",
+    "{first} J/mm{sign}{second}",
+    "{first} J/mm{sign}{second} J/um",
+  ]
+
+  marks + ["{ends} mm -> um", "({ends}) mm→um", "{first} J/mm{sign}{second} -> J/m"]
+}
+
+test "a dash is a range's minus only if it's apart from the dash before it" {
+  (dash, minus) = (each(dashes), each(dashes))
+  for (first, second) in [("400", "700"), ("-20", "1"), ("0", ".5"), ("2e3", "10^4")] {
+    for before in spaces {
+      for after in spaces {
+        for typed in marks_of(first, "{before}{dash}{minus}{after}", second) {
+          expect (typed, shown(typed)) == (typed, "refused")
+        }
+      }
+    }
+
+    with_word = marks_of(first, " to -", second)
+    for at, typed in marks_of(first, " {dash} {minus}", second) {
+      expect (typed, typeset(typed)) == (typed, typeset(with_word[at]))
+    }
+  }
+}

@@ -47,6 +47,7 @@ PLUS_MINUS_SIGNS = [" +/- ", "+-", " ± ", r" \pm "]
 RATIOS = {"%": -2, " %": -2, " percent": -2, "ppm": -6, " ppm": -6, " ppb": -9}
 DOUBTFUL = "if the power of ten is for both numbers, put them in brackets"
 POWER_ON_VALUE = "type a shared power of ten as (1.5 +- 0.2)e-3, or give both a unit or both a power"
+TWO_DASHES = 'type a range with one dash or "to", as in 400-700 nm or -20 to -10 degC'
 DOUBTFUL_SHARE = "type a share as a number, as in 1.45 +- 0.03, or use brackets, as in (1 +- 2) %"
 ONLY_DIGITS = "digits alone may be a citation or code, so type a whole number without a mark"
 NO_UNCERTAINTY = "an uncertainty has to be above zero"
@@ -247,12 +248,15 @@ def draw_pair(shape):
     second, other, second_form = type_number(is_uncertainty=check is check_uncertain)
     sign = rng.choice(RANGE_SIGNS if check is check_range else PLUS_MINUS_SIGNS)
     unit = type_unit(shape)
+    has_two_dashes = check is check_range and "--" in sign + second
     is_power_on_value = (
         check is check_uncertain and first_form == "digits and power" and second_form == "plain"
     )
     if shape and rng.random() < 0.6:
         first_unit = type_unit(shape)
         typed = f"{first} {first_unit.text}{sign}{second} {unit.text}"
+        if has_two_dashes:
+            return typed, None, TWO_DASHES
         if shape in LEVELS and first_unit.factors != unit.factors:
             return typed, None, LEVEL_IN_TWO_UNITS
         return typed, check, (first_unit, value.scaleb(first_unit.scale), other.scaleb(unit.scale))
@@ -272,6 +276,8 @@ def draw_pair(shape):
         scale += power
     elif check is check_uncertain and shape in RATIO_UNITS and 0 < abs(value) <= other:
         return typed, None, DOUBTFUL_SHARE
+    if has_two_dashes:
+        return typed, None, TWO_DASHES
     if value != 0 and first_form == "plain" and second_form == "digits and power":
         return typed, None, DOUBTFUL
     if is_power_on_value:
