@@ -17,6 +17,7 @@
 11. A style never changes which marks are flagged.
 12. Each number is rounded once, from what I typed, and never from a number that was already rounded.
 13. A quantity whose numbers print with N digits or fewer without a cap prints just the same under `--digits N`.
+14. Which kind of dash I type never decides whether a mark that could mean two things is flagged.
 
 ## Other rules
 Marks
@@ -25,6 +26,7 @@ Marks
 - Of three or more opening brackets, the last two open the mark, as in `[[[5 nm]]]`. The first `]]` closes it.
 
 Reading
+- A dash is a hyphen of any of three kinds (-, U+2010, U+2011), a minus sign, an en dash or an em dash. Any other, such as a figure dash, is flagged wherever it is.
 - A comma in a number is flagged. Digits before the point may be in groups of three, as in `12 500`.
 - A typed power of ten is from −999 to 999, so that a short mark can't call for endless zeros. A unit's power is a whole number from −9 to 9, and not 0. There's no limit on digits.
 - If only one of two numbers has a unit, it's for both. If both have one, they may differ only in their prefixes, and for a level in decibels not even in those.

@@ -145,6 +145,13 @@ Each number is rounded once, from what you typed. The prefix, the arrow and the 
 
 `[[25 deg C]]`, `[[10 ppm K-1]]` and `[[0.5 %/K]]` are read.
 
+**Two dashes.** A range is flagged if two dashes stand side by side between its ends, since the second may be a minus. Like the rules below, that holds for every kind of dash, inside brackets, and before an arrow.
+
+| Flagged | Type instead |
+|-|-|
+| `[[400--700 nm]]` | `[[400-700 nm]]` |
+| `[[-20--10 degC]]` | `[[-20 to 10 degC]]`, or else `[[-20 to -10 degC]]` or `[[-20 - -10 degC]]` |
+
 **Digits alone.** A mark that holds nothing but the digits 0 to 9 is flagged wherever it stands, so the Markdown link `[[1]](url)` and the code `x[[2]]` stay as typed. Type a whole number without a mark. `[[ 12 ]]`, `[[-5]]` and `[[12.0]]` are read.
 
 **Some others.**

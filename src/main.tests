@@ -124,6 +124,18 @@ test "the flag for a level with two prefixes says why" with scenarios {
   })
 }
 
+test "the flag for two dashes says how to retype the range" with scenarios {
+  with_tool(() => {
+    note = "[[400--700 nm]]\n[[400 -- 700 nm]]\n"
+    advice = "type a range with one dash or \"to\", as in 400-700 nm or -20 to -10 degC"
+    expect run_command("", input: note) == CommandResult {
+      exit_code: 1,
+      stdout: note,
+      stderr: "<stdin>:1:1: [[400--700 nm]]: {advice}\n<stdin>:2:1: [[400 -- 700 nm]]: {advice}\n",
+    }
+  })
+}
+
 test "a flag quotes only the start of a long mark" with scenarios {
   with_tool(() => {
     expect run_command("", input: "[[{"é".repeat(100)}]]").stderr

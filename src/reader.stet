@@ -133,6 +133,8 @@ fn read_terms(edit input: Scanner, is_bracketed: Bool) -> Reading {
     return with_uncertainty(first, second)
   }
 
+  // The second dash of "-20--10" may be a minus, or half of LaTeX's range sign.
+  if input.rest.trim_start().starts_with("--") { fail Problem.two_dashes }
   if eat_range_sign(edit input) { return range_between(first, read_term(edit input)) }
 
   Reading { amount: :single(first.number), unit: first.unit }
