@@ -59,3 +59,23 @@ test "a dash is a range's minus only if it's apart from the dash before it" {
     }
   }
 }
+
+test "a grating's grooves or lines aren't taken for grams or litres" {
+  typed = each(
+    "1200 g/mm",
+    "600 l/mm",
+    "1800 L / mm",
+    "1200 g mm-1",
+    "300-1200 g/mm",
+    "1200 +- 5 g/mm",
+    "1200 g/mm -> kg/m",
+  )
+  expect shown(typed) == "refused"
+}
+
+test "a unit that's only like a grating's is read, and an arrow may choose g/mm" {
+  expect shown("1200 g/m") == "1.200 kg/m"
+  expect shown("1200 mg/mm") == "1.200 g/mm"
+  expect shown("1200 g/mm2") == "1.200 kg/mm²"
+  expect shown("1.2 kg/m -> g/mm") == "1.2 g/mm"
+}
