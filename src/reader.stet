@@ -37,6 +37,9 @@ pub fn read(typed: Str) -> Reading {
     has_read_no_doubtful_share()
   }
 
+  // Grooves or lines per millimetre never pass for grams or litres, on either number.
+  claim if succeeds { not is_grating(result.unit) and has_read_no_grating() }
+
   claim if succeeds {
     any byte in typed.bytes { byte is not '0'..='9' }
   }
@@ -303,6 +306,17 @@ spec fn is_doubtful_share(first: Term, second: Term) -> Bool {
     and second.unit.factors is [Factor { base: :percent | :ppm | :ppb, power: 1, .. }]
     and first.number.digits.size > 0
     and tolerance.is_no_larger(first.number, second.number)
+}
+
+spec fn has_read_no_grating() -> Bool {
+  every read_unit returned unit { not is_grating(unit) }
+}
+
+spec fn is_grating(unit: Unit) -> Bool {
+  unit.factors is [
+    Factor { prefix: :unprefixed, base: :gram | :litre, power: 1 },
+    Factor { prefix: :milli, base: :metre, power: -1 },
+  ]
 }
 
 spec fn is_level_in_two_units(first: Term, second: Term) -> Bool {

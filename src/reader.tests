@@ -79,3 +79,25 @@ test "a unit that's only like a grating's is read, and an arrow may choose g/mm"
   expect shown("1200 g/mm2") == "1.200 kg/mm²"
   expect shown("1.2 kg/m -> g/mm") == "1.2 g/mm"
 }
+
+// Every place where a mark can have a unit, before any arrow. The other is a unit that fits it.
+fn marks_in(unit: Str, other: Str) -> List<Text> {
+  amounts = ["12", "3-12", "12 ± 5", "(3-12)", "(12 ± 5)e2", "12(5)", "3 {other} to 12"]
+  endings = [" to 15", " to 15 {other}", " ± 5", " ± 2 %", " -> {other}"]
+  amounts.map(amount => "{amount} {unit}") + endings.map(ending => "12 {unit}{ending}")
+}
+
+test "a quantity in grams or litres per millimetre is refused, however that's spelled" {
+  (top, other) = each(("g", "kg/m"), ("Grams", "mg/mm"), ("l", "kL/m"), ("litre", "L/m"))
+  bottom = each("mm", "millimetre", "Millimeters")
+  units = ["{top}/{bottom}", "{top} / ({bottom})", "{top}¹·{bottom}⁻¹", "{bottom}^-1*{top}"]
+  for unit in dashes.map(dash => "{top} {bottom}{dash}1") + units {
+    for typed in marks_in(unit, other) { expect (typed, shown(typed)) == (typed, "refused") }
+    expect shown("1.2 {other} -> {unit}").ends_with("/mm")
+  }
+}
+
+test "any other unit with grams, litres or millimetres is read" {
+  unit = each("g/m", "g/um", "kg/mm", "mL/mm", "g/mm2", "g2/mm", "g*mm", "mm/g", "g/mm/s", "J/mm")
+  for typed in marks_in(unit, unit) { expect (typed, shown(typed)) != (typed, "refused") }
+}
