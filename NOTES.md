@@ -30,6 +30,7 @@ Reading
 - A comma in a number is flagged. Digits before the point may be in groups of three, as in `12 500`.
 - A typed power of ten is from −999 to 999, so that a short mark can't call for endless zeros. A unit's power is a whole number from −9 to 9, and not 0. There's no limit on digits.
 - If only one of two numbers has a unit, it's for both. If both have one, they may differ only in their prefixes, and for a level in decibels not even in those.
+- A mark is flagged as a grating if either of its numbers is typed in g/mm or L/mm, so `500 mg/mm to 2 g/mm` is too.
 - A power of ten belongs to its own number, unless it follows brackets. One on the value alone is flagged as README.md says, even if the value is zero, as in `0e3 ± 20 W`.
 - A hyphen and one digit right after a unit are a power, as in `cm-1`, unless a unit with a positive power follows, as in `1 ns-2 ns`. If they end the mark below a slash or with a full stop, as in `5 J/cm-2` and `5 cm-1.`, it's flagged.
 - These are flagged, since each could mean two things: `J/kg K`, `5 m W`, `5 mJ min`, `5 -0.1 mm` and a bare `C`.

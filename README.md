@@ -152,6 +152,13 @@ Each number is rounded once, from what you typed. The prefix, the arrow and the 
 | `[[400--700 nm]]` | `[[400-700 nm]]` |
 | `[[-20--10 degC]]` | `[[-20 to 10 degC]]`, or else `[[-20 to -10 degC]]` or `[[-20 - -10 degC]]` |
 
+**A grating.** A quantity is flagged if its whole unit is grams or litres per millimetre, however that's spelled. `g/m`, `mg/mm` and `g/mm2` are read, and an arrow or a style may still choose g/mm.
+
+| Flagged | If it's grooves or lines | If it's a mass or a volume |
+|-|-|-|
+| `[[1200 g/mm]]` | `[[1200 mm-1]]`, or no mark | `[[1200 kg/m -> g/mm]]` |
+| `[[600 l/mm]]` | `[[600 mm-1]]`, or no mark | `[[600 kL/m -> L/mm]]` |
+
 **Digits alone.** A mark that holds nothing but the digits 0 to 9 is flagged wherever it stands, so the Markdown link `[[1]](url)` and the code `x[[2]]` stay as typed. Type a whole number without a mark. `[[ 12 ]]`, `[[-5]]` and `[[12.0]]` are read.
 
 **Some others.**

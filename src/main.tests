@@ -136,6 +136,19 @@ test "the flag for two dashes says how to retype the range" with scenarios {
   })
 }
 
+test "a grating is flagged even under a style that chooses g/mm" with scenarios {
+  with_tool(() => {
+    write_file("house.txt", "g/mm\n")
+    expect run_command("--style house.txt", input: "[[1200 g/mm]] [[1.2 kg/m]] [[1200 mm-1]]")
+      == CommandResult {
+        exit_code: 1,
+        stdout: "[[1200 g/mm]] 1.2\u{a0}g/mm 1200\u{a0}mm⁻¹",
+        stderr: "<stdin>:1:1: [[1200 g/mm]]: "
+          + "type a grating as 1200 mm-1, or a mass or volume as 1200 kg/m or 1200 kL/m\n",
+      }
+  })
+}
+
 test "a flag quotes only the start of a long mark" with scenarios {
   with_tool(() => {
     expect run_command("", input: "[[{"é".repeat(100)}]]").stderr

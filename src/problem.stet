@@ -16,6 +16,7 @@ pub type Problem =
   | doubtful_product(Text)
   | unit_after_ratio
   | unit_after_degree
+  | grating
   | unit_in_brackets
   | different_units
   | level_in_two_units
@@ -48,6 +49,7 @@ pub fn Problem.message(self) -> Text {
     :doubtful_product(word) => "if \"{word}\" is a unit of its own here, join it on with a *"
     :unit_after_ratio => "type a tolerance last, as in 100 mJ +- 2%, or a product with a *"
     :unit_after_degree => "type a temperature as 300 K or 25 degC, or a product with a *"
+    :grating => "type a grating as 1200 mm-1, or a mass or volume as 1200 kg/m or 1200 kL/m"
     :unit_in_brackets => "the unit goes after the closing bracket"
     :different_units => "the two units differ by more than their prefixes"
     :level_in_two_units =>

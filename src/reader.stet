@@ -97,7 +97,7 @@ fn read_after_bracket(edit input: Scanner, amount: ExactAmount) -> Reading {
   claim if succeeds { last read_unit returned unit and result.unit == unit }
 
   exponent = read_exponent(edit input) else 0
-  Reading { amount: amount.shifted(exponent), unit: read_unit(edit input) }
+  Reading { amount: amount.shifted(exponent), unit: read_unit_after_number(edit input) }
 }
 
 fn read_terms(edit input: Scanner, is_bracketed: Bool) -> Reading {
@@ -199,7 +199,19 @@ fn read_term(edit input: Scanner) -> Term {
   number = read_number(edit input)
   notation = notation_of(input.text_since(start))
   has_spaced_ratio = starts_spaced_ratio(input)
-  Term { number, notation, unit: read_unit(edit input), has_spaced_ratio }
+  Term { number, notation, unit: read_unit_after_number(edit input), has_spaced_ratio }
+}
+
+// An arrow or a style may choose g/mm or L/mm, but on a number they may be grooves or lines.
+fn read_unit_after_number(edit input: Scanner) -> Unit {
+  unit = read_unit(edit input)
+  [above, below] = unit.factors else return unit
+  may_be_count = above.base is :gram | :litre and above.prefix == :unprefixed and above.power == 1
+  if may_be_count and below == Factor { prefix: :milli, base: :metre, power: -1 } {
+    fail Problem.grating
+  }
+
+  unit
 }
 
 // Whatever isn't plain has a power of ten, so a new way to type one can't be missed.
