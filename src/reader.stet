@@ -23,6 +23,12 @@ type Notation =
   | bare_power  // 10^3
   | scientific  // 1.5e3 or 1.5 x 10^3
 
+pub type RangeSign =
+  | to_or_dots       // 1 to 2 or 1..2
+  | bare_dash        // 1-2
+  | dash_then_space  // 1- 2
+  | spaced_dash      // 1 - 2
+
 const plain_characters = ascii_set("0123456789+-. ")
 
 pub fn read(typed: Str) -> Reading {
@@ -138,7 +144,7 @@ fn read_terms(edit input: Scanner, is_bracketed: Bool) -> Reading {
 
   // The second dash of "-20--10" may be a minus, or half of LaTeX's range sign.
   if input.rest.trim_start().starts_with("--") { fail Problem.two_dashes }
-  if eat_range_sign(edit input) { return range_between(first, read_term(edit input)) }
+  if read_range_sign(edit input) is not none { return range_between(first, read_term(edit input)) }
 
   Reading { amount: :single(first.number), unit: first.unit }
 }
@@ -229,11 +235,14 @@ fn notation_of(typed: Str) -> Notation {
   }
 }
 
-pub fn eat_range_sign(edit input: Scanner) -> Bool {
+pub fn read_range_sign(edit input: Scanner) -> RangeSign? {
+  if eat_one_of(edit input, ["to", "...", "..", "…"]) { return :to_or_dots }
+  if input.eat("-") {
+    return if input.eat(" ") { :dash_then_space } else { :bare_dash }
+  }
+
   // The hyphen in "5 -0.1 mm" looks like a minus, and may be a tolerance on one side.
-  rest = input.rest.trim_start()
-  is_minus = input.rest.starts_with(" ") and rest.starts_with("-") and not rest.starts_with("- ")
-  not is_minus and eat_one_of(edit input, ["to", "...", "..", "…", "-"])
+  if eat_after_spaces(edit input, "- ") { :spaced_dash } else { none }
 }
 
 fn eat_one_of(edit input: Scanner, signs: [Str]) -> Bool {

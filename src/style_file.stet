@@ -4,7 +4,7 @@ import ./comparison
 import ./number { Number }
 import ./number_reader { read_number }
 import ./problem { Problem }
-import ./reader { eat_range_sign }
+import ./reader { read_range_sign }
 import ./spelling
 import ./unit_choice { Limits, Rule }
 import ./unit_reader { read_lone_unit }
@@ -39,7 +39,7 @@ fn starts_limits(typed: Str) -> Bool {
 
 fn read_limits(edit input: Scanner) -> Limits {
   low = read_limit(edit input)
-  if not eat_range_sign(edit input) { fail Problem.no_rule }
+  if read_range_sign(edit input) is none { fail Problem.no_rule }
   high = read_limit(edit input)
   if comparison.is_at_most(high, low) { fail Problem.limits_out_of_order }
 
