@@ -101,3 +101,34 @@ test "any other unit with grams, litres or millimetres is read" {
   unit = each("g/m", "g/um", "kg/mm", "mL/mm", "g/mm2", "g2/mm", "g*mm", "mm/g", "g/mm/s", "J/mm")
   for typed in marks_in(unit, unit) { expect (typed, shown(typed)) != (typed, "refused") }
 }
+
+test "a dash after a power of ten isn't taken for a range to a plain number" {
+  typed = each(
+    "10^14-15 W/cm2",
+    "10¹⁴–15 W/cm2",
+    "2e14-3 W/cm2",
+    "2 x 10^14 - 3 W/cm2",
+    "(2e14-3) W/cm2",
+    "10^-6-7 mbar",
+  )
+  expect shown(typed) == "refused"
+}
+
+test "a range that starts with a power of ten is read if it can mean only one thing" {
+  expect shown("1e-3 to 5 J") == "0.001–5 J"
+  expect shown("1e3 Hz-5 kHz") == "1–5 kHz"
+  expect shown("2e14-3e14 W/cm2") == "0.2–0.3 PW/cm²"
+}
+
+test "a power of ten that's pasted from a PDF isn't taken for a range" {
+  expect shown(each("10−6 mbar", "10-9 Torr", "(10–3) J")) == "refused"
+}
+
+test "any other range from 10, or downwards, is read" {
+  expect shown(each("10 to 6 mbar", "10 - 6 mbar")) == "10–6 mbar"
+  expect shown("-10-5 V") == "−10 V to 5 V"
+  expect shown("10-6.5 V") == "10–6.5 V"
+  expect shown("10-20 ns") == "10–20 ns"
+  expect shown("10-19 cm2") == "10–19 cm²"
+  expect shown("4000-400 cm-1") == "4000–400 cm⁻¹"
+}
