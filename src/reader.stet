@@ -38,6 +38,9 @@ pub fn read(typed: Str) -> Reading {
   // Nor is one that's on a value and not on its uncertainty.
   claim if succeeds and result.amount is :uncertain(_, _) { has_read_no_power_on_value_alone() }
 
+  // A dash after one may be part of that power, so it isn't taken for a range to a plain number.
+  claim if succeeds { has_read_no_dash_after_power() }
+
   // Without brackets, a percentage that would swamp a pure number is never taken for its unit.
   claim if succeeds and result.amount is :uncertain(_, _) and read_bracketed never called {
     has_read_no_doubtful_share()
@@ -311,6 +314,20 @@ spec fn has_read_no_power_on_value_alone() -> Bool {
 // Only a unit on each number shows that the second doesn't share the first's power of ten.
 spec fn is_power_on_value_alone(first: Term, second: Term) -> Bool {
   first.notation == :scientific
+    and second.notation == :plain
+    and not (first.unit.factors.size > 0 and second.unit.factors.size > 0)
+}
+
+spec fn has_read_no_dash_after_power() -> Bool {
+  every read_range_sign returned sign {
+    sign is none | some(:to_or_dots) or after read_term returned first {
+      every read_term returned second { not is_power_on_first_end_alone(first, second) }
+    }
+  }
+}
+
+spec fn is_power_on_first_end_alone(first: Term, second: Term) -> Bool {
+  first.notation != :plain
     and second.notation == :plain
     and not (first.unit.factors.size > 0 and second.unit.factors.size > 0)
 }

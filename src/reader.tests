@@ -1,8 +1,10 @@
 import ./typeset { typeset }
 
 // With ordinary spaces, so that the cases are easy to read.
+fn printed(typed: Str) -> Text { typeset(typed).replace("\u{a0}", " ") }
+
 fn shown(typed: Str) -> Text {
-  typeset(typed).replace("\u{a0}", " ") catch _ { "refused" }
+  printed(typed) catch _ { "refused" }
 }
 
 test "a range with two dashes side by side is refused" {
@@ -131,4 +133,44 @@ test "any other range from 10, or downwards, is read" {
   expect shown("10-20 ns") == "10–20 ns"
   expect shown("10-19 cm2") == "10–19 cm²"
   expect shown("4000-400 cm-1") == "4000–400 cm⁻¹"
+}
+
+const powers = ["2e14", "-2E-3", "0e3", "10^14", "-10^(-6)", "10¹⁴", "2 x 10^14", "2.5×10⁻³"]
+
+test "after a power of ten, a dash makes a range only with another power or a unit on each end" {
+  dash = each(dashes)
+  for sign in [dash, "{dash} ", " {dash} ", "\u{a0}{dash}\r\n  "] {
+    for first in powers {
+      for second in ["15", "3", "0", "+.5", "12 500"] {
+        with_word = marks_of(first, " to ", second)
+        for at, typed in marks_of(first, sign, second) {
+          has_two_units = typed.count("J/") == 2 and not typed.contains("->")
+          expect (typed, shown(typed))
+            == (typed, if has_two_units { printed(with_word[at]) } else { "refused" })
+        }
+      }
+
+      for second in ["3e14", "10^15", "10⁻⁷"] {
+        expect shown("{first}{sign}{second} W") == printed("{first} to {second} W")
+      }
+    }
+  }
+}
+
+test "a dash between whole numbers makes a range, unless it spells 10⁻¹ to 10⁻⁹" {
+  dash = each(dashes)
+  for first in ["10", "+10", "-10", "010", "10.0", "1", "100", "110"] {
+    for second in ["0", "1", "2", "3", "4", "5", "6", "7", "8", "9", "10", "06", "+6", "6 000"] {
+      for sign in [dash, "{dash} ", " {dash} "] {
+        is_power = first == "10" and sign == dash and second.size == 1 and second != "0"
+        for (before, after) in [("", ""), (" ", "mbar"), ("( ", " )e3 J"), ("", " 1/cm -> 1/m")] {
+          typed = "{before}{first}{sign}{second}{after}"
+          with_word = printed("{before}{first} to {second}{after}")
+          expect (typed, shown(typed)) == (typed, if is_power { "refused" } else { with_word })
+        }
+      }
+    }
+  }
+
+  expect shown("10 mbar{dash}6 mbar") == "10–6 mbar"
 }

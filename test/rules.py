@@ -43,11 +43,14 @@ LEVELS = [[("dBc", 1), ("Hz", -1)], [("dBm", 1), ("m", -1)], [("dB", 1), ("Hz", 
 LOWERED = str.maketrans("⁰¹²³⁴⁵⁶⁷⁸⁹⁻−\u00a0", "0123456789-- ")
 RAISED = str.maketrans("0123456789-", "⁰¹²³⁴⁵⁶⁷⁸⁹⁻")
 RANGE_SIGNS = [" to ", "-", " – ", " .. "]
+DASHES = ["-", " – "]
 PLUS_MINUS_SIGNS = [" +/- ", "+-", " ± ", r" \pm "]
 RATIOS = {"%": -2, " %": -2, " percent": -2, "ppm": -6, " ppm": -6, " ppb": -9}
 DOUBTFUL = "if the power of ten is for both numbers, put them in brackets"
 POWER_ON_VALUE = "type a shared power of ten as (1.5 +- 0.2)e-3, or give both a unit or both a power"
 TWO_DASHES = 'type a range with one dash or "to", as in 400-700 nm or -20 to -10 degC'
+DASH_AFTER_POWER = 'give each end its power of ten, as in 10^14-10^15, or join them with "to"'
+PASTED_POWER = "type a power of ten as 10^-6, or a range as 10 to 6"
 DOUBTFUL_SHARE = "type a share as a number, as in 1.45 +- 0.03, or use brackets, as in (1 +- 2) %"
 ONLY_DIGITS = "digits alone may be a citation or code, so type a whole number without a mark"
 NO_UNCERTAINTY = "an uncertainty has to be above zero"
@@ -278,6 +281,10 @@ def draw_pair(shape):
         return typed, None, DOUBTFUL_SHARE
     if has_two_dashes:
         return typed, None, TWO_DASHES
+    if check is check_range and sign in DASHES and first_form != "plain" and second_form == "plain":
+        return typed, None, DASH_AFTER_POWER
+    if re.fullmatch("10-[1-9]", first + sign + second):
+        return typed, None, PASTED_POWER
     if value != 0 and first_form == "plain" and second_form == "digits and power":
         return typed, None, DOUBTFUL
     if is_power_on_value:
