@@ -159,6 +159,17 @@ Each number is rounded once, from what you typed. The prefix, the arrow and the 
 | `[[1200 g/mm]]` | `[[1200 mm-1]]`, or no mark | `[[1200 kg/m -> g/mm]]` |
 | `[[600 l/mm]]` | `[[600 mm-1]]`, or no mark | `[[600 kL/m -> L/mm]]` |
 
+**A power of ten that looks like a range.** A range that's joined by a dash is flagged in two cases:
+- Its first number has a power of ten and its second has none, with or without spaces around the dash, unless each has its own unit.
+- Its numbers are just `10` and one digit from 1 to 9, with no sign, and nothing but the dash between them.
+
+| Flagged | If it's a power | If it's the range as typed |
+|-|-|-|
+| `[[10^14-15 W/cm2]]` | `[[10^14-10^15 W/cm2]]` | `[[10^14 to 15 W/cm2]]` |
+| `[[10−6 mbar]]` | `[[10^-6 mbar]]` | `[[10 to 6 mbar]]` |
+
+`[[1e3 Hz-5 kHz]]`, `[[-10-5 V]]` and `[[10-20 ns]]` are read.
+
 **Digits alone.** A mark that holds nothing but the digits 0 to 9 is flagged wherever it stands, so the Markdown link `[[1]](url)` and the code `x[[2]]` stay as typed. Type a whole number without a mark. `[[ 12 ]]`, `[[-5]]` and `[[12.0]]` are read.
 
 **Some others.**

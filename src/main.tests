@@ -149,6 +149,19 @@ test "a grating is flagged even under a style that chooses g/mm" with scenarios 
   })
 }
 
+test "the flag for a power of ten that looks like a range says how to retype it" with scenarios {
+  with_tool(() => {
+    note = "[[10^14-15 W/cm2]]\n[[10−6 mbar]]\n"
+    expect run_command("", input: note) == CommandResult {
+      exit_code: 1,
+      stdout: note,
+      stderr: "<stdin>:1:1: [[10^14-15 W/cm2]]: "
+        + "give each end its power of ten, as in 10^14-10^15, or join them with \"to\"\n"
+        + "<stdin>:2:1: [[10−6 mbar]]: type a power of ten as 10^-6, or a range as 10 to 6\n",
+    }
+  })
+}
+
 test "a flag quotes only the start of a long mark" with scenarios {
   with_tool(() => {
     expect run_command("", input: "[[{"é".repeat(100)}]]").stderr

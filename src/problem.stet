@@ -22,6 +22,8 @@ pub type Problem =
   | level_in_two_units
   | doubtful_power_of_ten
   | power_on_value_alone
+  | dash_after_power
+  | pasted_power
   | doubtful_share
   | bad_uncertainty
   | no_unit_before_arrow
@@ -57,6 +59,9 @@ pub fn Problem.message(self) -> Text {
     :doubtful_power_of_ten => "if the power of ten is for both numbers, put them in brackets"
     :power_on_value_alone =>
       "type a shared power of ten as (1.5 +- 0.2)e-3, or give both a unit or both a power"
+    :dash_after_power =>
+      "give each end its power of ten, as in 10^14-10^15, or join them with \"to\""
+    :pasted_power => "type a power of ten as 10^-6, or a range as 10 to 6"
     :doubtful_share =>
       "type a share as a number, as in 1.45 +- 0.03, or use brackets, as in (1 +- 2) %"
     :bad_uncertainty => "an uncertainty has to be above zero"

@@ -13,6 +13,7 @@ import ./unit_reader { eat_after_spaces, read_unit, starts_spaced_ratio }
 // One number, with the unit that's typed right after it.
 type Term {
   number: Number,
+  typed_number: Str,
   notation: Notation,
   unit: Unit,
   has_spaced_ratio: Bool,  // It's typed like "2 % cm-1", and not like "2 %/cm".
@@ -147,9 +148,28 @@ fn read_terms(edit input: Scanner, is_bracketed: Bool) -> Reading {
 
   // The second dash of "-20--10" may be a minus, or half of LaTeX's range sign.
   if input.rest.trim_start().starts_with("--") { fail Problem.two_dashes }
-  if read_range_sign(edit input) is not none { return range_between(first, read_term(edit input)) }
+  if read_range_sign(edit input) is some(sign) {
+    second = read_term(edit input)
+    check_range_is_meant(first, sign, second)
+    return range_between(first, second)
+  }
 
   Reading { amount: :single(first.number), unit: first.unit }
+}
+
+// A dash has other uses than joining a range.
+fn check_range_is_meant(first: Term, sign: RangeSign, second: Term) {
+  if sign == :to_or_dots { return }
+
+  // The 15 of "10^14-15" may be a power too.
+  is_doubtful = first.notation != :plain and second.notation == :plain
+  if is_doubtful and (first.unit.is_empty() or second.unit.is_empty()) {
+    fail Problem.dash_after_power
+  }
+
+  // 10⁻⁶ is pasted from a PDF as "10−6".
+  is_ten_and_dash = first.typed_number == "10" and first.unit.is_empty() and sign == :bare_dash
+  if is_ten_and_dash and second.typed_number.bytes is ['1'..='9'] { fail Problem.pasted_power }
 }
 
 fn range_between(first: Term, second: Term) -> Reading {
@@ -206,9 +226,16 @@ fn read_term(edit input: Scanner) -> Term {
   _ = input.skip_to_token()
   start = input.offset()
   number = read_number(edit input)
-  notation = notation_of(input.text_since(start))
+  typed_number = input.text[start..input.offset()]
+  notation = notation_of(typed_number)
   has_spaced_ratio = starts_spaced_ratio(input)
-  Term { number, notation, unit: read_unit_after_number(edit input), has_spaced_ratio }
+  Term {
+    number,
+    typed_number,
+    notation,
+    unit: read_unit_after_number(edit input),
+    has_spaced_ratio,
+  }
 }
 
 // An arrow or a style may choose g/mm or L/mm, but on a number they may be grooves or lines.

@@ -405,10 +405,18 @@ test "the house style reads back unchanged, from any jumble that can be read" (s
     } else if written.bytes.all(byte => byte.is_digit()) {
       expect typeset(written) fails :only_digits
       expect (typed, typeset(" {written}")) == (typed, written)
+    } else if looks_like_pasted_power(written) {
+      expect typeset(written) fails :pasted_power
+      expect (typed, typeset(written.replace("–", " to "))) == (typed, written)
     } else {
       expect (typed, typeset(written)) == (typed, written)
     }
   }
+}
+
+fn looks_like_pasted_power(written: Str) -> Bool {
+  end = written.strip_prefix("10–") else return false
+  end.get(0) is some('1'..='9') and end.get(1) is not some('0'..='9' | '.')
 }
 
 fn has_power_past_999(written: Str) -> Bool {

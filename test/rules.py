@@ -531,8 +531,9 @@ drawn += [draw(shape) for draw in DRAWS for shape in SOLE_UNITS for _ in range(1
 drawn += [draw_points() for _ in range(3_000)]
 lines = check_drawn(drawn)
 
-# Digits alone are flagged, so they're marked again with a space.
-marked_again = typeset([re.sub("^[0-9]+$", r" \g<0>", line) for line in lines])
+# Digits alone are flagged, so they're marked again with a space, and 10–6 with "to".
+retyped = [re.sub("^[0-9]+$", r" \g<0>", line) for line in lines]
+marked_again = typeset([re.sub("^10–(?=[1-9](?![0-9.]))", "10 to ", line) for line in retyped])
 for line, again in zip(lines, marked_again):
     assert again == line, f"marked again, {line} becomes {again}"
 
