@@ -174,3 +174,22 @@ test "a dash between whole numbers makes a range, unless it spells 10⁻¹ to 10
 
   expect shown("10 mbar{dash}6 mbar") == "10–6 mbar"
 }
+
+test "a dash right after a unit isn't taken for a range to a bare number" {
+  typed = each(
+    "3 pW Hz-0.5",
+    "0.3 pW Hz−0.5",
+    "10 J cm-2 ns-0.5",
+    "25.4 mm-0.1",
+    "1 ns-25",
+    "1500 cm-\n1",
+  )
+  expect shown(typed) == "refused"
+}
+
+test "a dash after a unit is read if it's a power, has a unit after it, or is set apart" {
+  expect shown("1500 cm-1") == "1500 cm⁻¹"
+  expect shown("1 ns-2.5 ns") == "1–2.5 ns"
+  expect shown("1 ns - 25") == "1–25 ns"
+  expect shown("25.4 - 0.1 mm") == "25.4–0.1 mm"
+}
