@@ -39,8 +39,8 @@ pub fn read(typed: Str) -> Reading {
   // Nor is one that's on a value and not on its uncertainty.
   claim if succeeds and result.amount is :uncertain(_, _) { has_read_no_power_on_value_alone() }
 
-  // A dash after one may be part of that power, so it isn't taken for a range to a plain number.
-  claim if succeeds { has_read_no_dash_after_power() }
+  // A dash that may belong to the first number's power of ten, or to its unit, makes no range.
+  claim if succeeds { has_read_no_doubtful_dash() }
 
   // Without brackets, a percentage that would swamp a pure number is never taken for its unit.
   claim if succeeds and result.amount is :uncertain(_, _) and read_bracketed never called {
@@ -345,17 +345,21 @@ spec fn is_power_on_value_alone(first: Term, second: Term) -> Bool {
     and not (first.unit.factors.size > 0 and second.unit.factors.size > 0)
 }
 
-spec fn has_read_no_dash_after_power() -> Bool {
-  every read_range_sign returned sign {
-    sign is none | some(:to_or_dots) or after read_term returned first {
-      every read_term returned second { not is_power_on_first_end_alone(first, second) }
+spec fn has_read_no_doubtful_dash() -> Bool {
+  every read_range_sign returned found {
+    if found is some(sign) {
+      after read_term returned first {
+        every read_term returned second { not is_doubtful_dash(first, sign, second) }
+      }
     }
   }
 }
 
-spec fn is_power_on_first_end_alone(first: Term, second: Term) -> Bool {
-  first.notation != :plain
-    and second.notation == :plain
+// Only a unit on each end shows that the dash joins two quantities.
+spec fn is_doubtful_dash(first: Term, sign: RangeSign, second: Term) -> Bool {
+  follows_power = sign != :to_or_dots and first.notation != :plain and second.notation == :plain
+  touches_unit = sign is :bare_dash | :dash_then_space and first.unit.factors.size > 0
+  (follows_power or touches_unit)
     and not (first.unit.factors.size > 0 and second.unit.factors.size > 0)
 }
 

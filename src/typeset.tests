@@ -134,7 +134,7 @@ test "what may be a unit's power isn't taken for the end of a range" {
   expect shown_or_refused(typed) == "refused"
 }
 
-const hyphens = ["-", "–", "−"]
+const hyphens = ["-", "–", "−", "—", "\u{2010}", "\u{2011}"]
 
 // Every unit as the last of a compound one, in each place that it can be.
 fn every_last_unit() -> List<Text> {
@@ -152,18 +152,24 @@ test "a hyphen and one digit that end a mark are a power above a slash, or else 
   }
 }
 
-test "a hyphen after a unit makes a range wherever it can't be a power" {
-  hyphen = each(hyphens)
-  for last in every_last_unit() {
-    for end in ["20", "2.5", "2e3", " 2"] {
-      expect shown("5 {last}{hyphen}{end}") == shown("5 {last} to {end}")
+test "a dash that touches a unit and isn't its power makes a range only if a unit follows" {
+  (hyphen, arrow) = (each(hyphens), each("", " -> "))
+  for last in every_last_unit() + ["m2", "cm-1", "J/cm2", "J/cm²", "J/cm^(2)"] {
+    chosen = if arrow.is_empty() { "" } else { arrow + last }
+    for end in ["20", "2.5", "0.5", ".5", "2e3", "+2", " 2", "\r\n  1"] {
+      typed = "5 {last}{hyphen}{end}{chosen}"
+      expect (typed, shown_or_refused(typed)) == (typed, "refused")
+
+      as_range = shown("5 {last} to {end}{chosen}")
+      expect shown("5 {last}{hyphen}{end} {last}{chosen}") == as_range
+      expect shown("5 {last} {hyphen} {end}{chosen}") == as_range
     }
 
     expect shown("5 {last}{hyphen}2 {last}") == shown("5 {last} to 2 {last}")
   }
 
   for powered in ["m2", "cm-1", "J/cm2", "J/cm²", "J/cm^(2)"] {
-    expect shown("5 {powered}{hyphen}2") == shown("5 {powered} to 2")
+    expect shown_or_refused("5 {powered}{hyphen}2") == "refused"
   }
 }
 
