@@ -170,6 +170,15 @@ Each number is rounded once, from what you typed. The prefix, the arrow and the 
 
 `[[1e3 Hz-5 kHz]]`, `[[-10-5 V]]` and `[[10-20 ns]]` are read.
 
+**A dash right after a unit.** A range is flagged if its dash touches the first end's unit and the second end has no unit. `[[1500 cm-1]]`, `[[1 ns-2.5 ns]]` and `[[1 ns - 25]]` are read.
+
+| Flagged | Type instead |
+|-|-|
+| `[[1 ns-25]]` | `[[1 ns to 25]]` or `[[1-25 ns]]` |
+| `[[25.4 mm-0.1]]` | `[[25.35 +- 0.05 mm]]` or `[[25.3-25.4 mm]]` |
+| `[[1500 cm-1]]`, with a line break after the hyphen | The same on one line |
+| `[[3 pW Hz-0.5]]` | `[[3 pW]]/√Hz`, since a mark can't hold a fractional power |
+
 **Digits alone.** A mark that holds nothing but the digits 0 to 9 is flagged wherever it stands, so the Markdown link `[[1]](url)` and the code `x[[2]]` stay as typed. Type a whole number without a mark. `[[ 12 ]]`, `[[-5]]` and `[[12.0]]` are read.
 
 **Some others.**

@@ -162,6 +162,19 @@ test "the flag for a power of ten that looks like a range says how to retype it"
   })
 }
 
+test "the flag for a dash right after a unit says how to retype it" with scenarios {
+  with_tool(() => {
+    note = "[[1500 cm-\n1]]\n"
+    expect run_command("", input: note) == CommandResult {
+      exit_code: 1,
+      stdout: note,
+      stderr: "<stdin>:1:1: [[1500 cm- 1]]: "
+        + "type a range with \"to\", a tolerance with +- or a power as in cm^-1, "
+        + "and keep a fractional power outside the mark\n",
+    }
+  })
+}
+
 test "a flag quotes only the start of a long mark" with scenarios {
   with_tool(() => {
     expect run_command("", input: "[[{"é".repeat(100)}]]").stderr

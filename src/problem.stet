@@ -10,6 +10,7 @@ pub type Problem =
   | unknown_unit(Text)
   | bad_power
   | doubtful_hyphen
+  | dash_after_unit
   | two_dashes
   | unclosed_bracket
   | product_after_slash
@@ -45,6 +46,8 @@ pub fn Problem.message(self) -> Text {
     :unknown_unit(word) => "unknown unit \"{word}\""
     :bad_power => "a unit's power has to be a whole number from -9 to 9, and not 0"
     :doubtful_hyphen => "end with a power as in J/cm2 or J cm-2, or type a range with \"to\""
+    :dash_after_unit => "type a range with \"to\", a tolerance with +- or a power as in cm^-1, "
+      + "and keep a fractional power outside the mark"
     :two_dashes => "type a range with one dash or \"to\", as in 400-700 nm or -20 to -10 degC"
     :unclosed_bracket => "expected a closing bracket"
     :product_after_slash => "several units after a slash need brackets, as in J/(kg K)"

@@ -81,6 +81,7 @@ pub fn read(typed: Str) -> Reading {
 }
 
 fn read_bracketed(edit input: Scanner) -> Reading {
+  claim if succeeds { has_read_no_doubtful_dash() }
   claim if succeeds { has_read_no_doubtful_pair() }
   claim if succeeds and result.amount is :uncertain(_, _) { has_read_no_power_on_value_alone() }
   claim if succeeds {
@@ -111,6 +112,7 @@ fn read_after_bracket(edit input: Scanner, amount: ExactAmount) -> Reading {
 }
 
 fn read_terms(edit input: Scanner, is_bracketed: Bool) -> Reading {
+  claim if succeeds { has_read_no_doubtful_dash() }
   claim if succeeds { has_read_no_doubtful_pair() }
   claim if succeeds and result.amount is :uncertain(_, _) { has_read_no_power_on_value_alone() }
   claim if succeeds and result.amount is :uncertain(_, _) and not is_bracketed {
@@ -166,6 +168,10 @@ fn check_range_is_meant(first: Term, sign: RangeSign, second: Term) {
   if is_doubtful and (first.unit.is_empty() or second.unit.is_empty()) {
     fail Problem.dash_after_power
   }
+
+  // In "3 pW Hz-0.5" it may start the unit's power, and in "25.4 mm-0.1" a tolerance.
+  touches_unit = sign != :spaced_dash and not first.unit.is_empty()
+  if touches_unit and second.unit.is_empty() { fail Problem.dash_after_unit }
 
   // 10⁻⁶ is pasted from a PDF as "10−6".
   is_ten_and_dash = first.typed_number == "10" and first.unit.is_empty() and sign == :bare_dash
