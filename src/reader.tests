@@ -193,3 +193,15 @@ test "a dash after a unit is read if it's a power, has a unit after it, or is se
   expect shown("1 ns - 25") == "1–25 ns"
   expect shown("25.4 - 0.1 mm") == "25.4–0.1 mm"
 }
+
+test "a stray space between a prefix and a unit's name is refused" {
+  typed = each("1500 m Joules", "5 m Watts", "2 T hertz", "35 m seconds", "5 N m seconds")
+  expect shown(typed) == "refused"
+}
+
+test "a unit's name is read after anything that can't be a stray prefix" {
+  expect shown("1500 millijoules") == "1.500 J"
+  expect shown("5 N metres") == "5 N·m"
+  expect shown("1.4 W/(m kelvin)") == "1.4 W/(m·K)"
+  expect shown("1500 m*Joules") == "1.500 km·J"
+}
