@@ -119,3 +119,43 @@ test "a space multiplies by a word in capitals only if the house style has that 
     }
   }
 }
+
+fn read_or_refused(typed: Str) -> Text {
+  read(typed) catch _ { "refused" }
+}
+
+// The names that a unit which takes prefixes goes by.
+fn names_of(base: Base) -> List<Text> {
+  name = base.name
+  american = name.replace("tre", "ter")
+  ["{name}", "{american}s", name.upper_ascii(), "{name[..1].upper_ascii()}{name[1..]}s"]
+}
+
+test "after a prefix's symbol and a space, a unit's name is read or refused as its symbol is" {
+  (before, after) = each(("", ""), ("N ", "2"), ("N*", "/s"), ("", "-1"), ("", "⁻²"), ("W/(", ")"))
+  space = each(" ", "\u{a0}", " \n ", "^1 ", "2 ", "*")
+  for prefix in Prefix.all.filter(prefix => prefix != :unprefixed) {
+    for base in Base.all.filter(base => base.takes_prefix()) {
+      start = "{before}{prefix.symbol}{space}"
+      as_symbol = read_or_refused("{start}{base.symbol}{after}")
+      for name in names_of(base) {
+        typed = "{start}{name}{after}"
+        expect (typed, read_or_refused(typed)) == (typed, as_symbol)
+      }
+    }
+  }
+}
+
+test "a space multiplies by a unit's name wherever what's before it can't be its prefix" {
+  for first in ["N", "dB", "bar", "mm", "hr", "metres", "second"] {
+    for name in Base.all.filter(base => base.takes_prefix()).flat_map(base => names_of(base)) {
+      expect read("{first} {name}") == read("{first}*{name}")
+    }
+  }
+
+  for first in ["m", "h", "T"] {
+    for name in ["millijoules", "microns", "attoseconds", "inches", "minutes", "hours", "degrees"] {
+      expect read("{first} {name}") == read("{first}*{name}")
+    }
+  }
+}
