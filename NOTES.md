@@ -18,6 +18,7 @@
 12. Each number is rounded once, from what I typed, and never from a number that was already rounded.
 13. A quantity whose numbers print with N digits or fewer without a cap prints just the same under `--digits N`.
 14. Which kind of dash I type never decides whether a mark that could mean two things is flagged.
+15. Spelling out the unit that follows a stray prefix never gets a mark past its flag.
 
 ## Other rules
 Marks
@@ -55,6 +56,7 @@ Capping digits
 Choosing a unit
 - A mark is cut at its first `->` or `→`. What's before that is read or flagged as if it were the whole mark. Another dash, as in `–>`, makes no arrow.
 - A chosen unit fits only if its parts are in the same order on each side of the slash, so `mrad mm` doesn't fit `mm mrad`.
+- A stray prefix is refused in a chosen unit too, so `m joules` is flagged after an arrow and is a bad line in a style, as `m J` is.
 - In a chosen unit, a lone zero that would take a power of ten prints as 0, so `0 m -> mm` is `0 mm`. So limits that start at 0 cover a zero, however it's typed.
 - A style's limits have no brackets, and no unit between them. So `(200-3000) nm` and `200 nm-3000 nm` are refused, and so is a comment at the end of a line.
 - Spaces of any kind around a line of a style are ignored, and so are Windows line ends and a byte-order mark. A style that isn't UTF-8 can't be read, even if only a comment is at fault.

@@ -179,6 +179,12 @@ Each number is rounded once, from what you typed. The prefix, the arrow and the 
 | `[[1500 cm-1]]`, with a line break after the hyphen | The same on one line |
 | `[[3 pW Hz-0.5]]` | `[[3 pW]]/√Hz`, since a mark can't hold a fractional power |
 
+**A stray space after a prefix.** The symbols m, h and T are both prefixes and units. Wherever one is flagged before a space and a unit's symbol, it's flagged before that unit's name too. `[[5 N metres]]` and `[[1.4 W/(m kelvin)]]` are read.
+
+| Flagged | If it's a prefix | If it's a unit |
+|-|-|-|
+| `[[1500 m J]]` or `[[1500 m Joules]]` | `[[1500 mJ]]` or `[[1500 millijoules]]` | `[[1500 m*Joules]]` |
+
 **Digits alone.** A mark that holds nothing but the digits 0 to 9 is flagged wherever it stands, so the Markdown link `[[1]](url)` and the code `x[[2]]` stay as typed. Type a whole number without a mark. `[[ 12 ]]`, `[[-5]]` and `[[12.0]]` are read.
 
 **Some others.**

@@ -175,6 +175,31 @@ test "the flag for a dash right after a unit says how to retype it" with scenari
   })
 }
 
+test "the flag for a stray prefix before a unit's name says how to retype it" with scenarios {
+  with_tool(() => {
+    note = "[[1500 m Joules]]\n[[2 T*Hz -> T hertz]]\n"
+    expect run_command("", input: note) == CommandResult {
+      exit_code: 1,
+      stdout: note,
+      stderr: "<stdin>:1:1: [[1500 m Joules]]: type mJ, or m*J if \"m\" is a unit of its own here\n"
+        + "<stdin>:2:1: [[2 T*Hz -> T hertz]]: type THz, or T*Hz if \"T\" is a unit of its own here\n",
+    }
+  })
+}
+
+test "a note with doubtful marks of several kinds, under a style and a cap" with scenarios {
+  with_tool(() => {
+    write_file("house.txt", "200-3000 nm\ng/mm\nW/cm2\n")
+    flagged = "[[400--700 nm]]\n[[1200 g/mm]]\n[[10^14-15 W/cm2]]\n"
+    note = flagged + "[[1.2345 kg/m]]\n[[1064.23 +- 0.12 nm]]\n"
+    run = run_command("--style house.txt --digits 3", input: note)
+    expect run.exit_code == 1
+    expect run.stderr.lines().map(line => copy line.cut(' ').0)
+      == ["<stdin>:1:1:", "<stdin>:2:1:", "<stdin>:3:1:"]
+    expect run.stdout.replace("\u{a0}", " ") == flagged + "1.23 g/mm\n(1064.23 ± 0.12) nm\n"
+  })
+}
+
 test "a flag quotes only the start of a long mark" with scenarios {
   with_tool(() => {
     expect run_command("", input: "[[{"é".repeat(100)}]]").stderr

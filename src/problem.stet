@@ -15,6 +15,7 @@ pub type Problem =
   | unclosed_bracket
   | product_after_slash
   | doubtful_product(Text)
+  | stray_prefix(Text, Text)  // The symbols of the prefix and the unit.
   | unit_after_ratio
   | unit_after_degree
   | grating
@@ -52,6 +53,8 @@ pub fn Problem.message(self) -> Text {
     :unclosed_bracket => "expected a closing bracket"
     :product_after_slash => "several units after a slash need brackets, as in J/(kg K)"
     :doubtful_product(word) => "if \"{word}\" is a unit of its own here, join it on with a *"
+    :stray_prefix(prefix, unit) =>
+      "type {prefix}{unit}, or {prefix}*{unit} if \"{prefix}\" is a unit of its own here"
     :unit_after_ratio => "type a tolerance last, as in 100 mJ +- 2%, or a product with a *"
     :unit_after_degree => "type a temperature as 300 K or 25 degC, or a product with a *"
     :grating => "type a grating as 1200 mm-1, or a mass or volume as 1200 kg/m or 1200 kL/m"

@@ -3,7 +3,7 @@ import scan { Scanner }
 import unicode
 import ./number_reader { read_integer, read_raised }
 import ./problem { Problem }
-import ./unit { Base, Factor, Power, Unit }
+import ./unit { Base, Factor, Power, Prefix, Unit }
 import ./unit_names
 
 // Returns an empty unit if none comes next.
@@ -95,8 +95,13 @@ fn check_spaced_product(last_word: Str, word: Str, factor: Factor) {
     fail Problem.doubtful_product(word)
   }
 
-  if not last_word.is_empty() and unit_names.look_up(last_word + word) is not none {
-    fail Problem.doubtful_product(last_word)
+  if last_word.is_empty() { return }
+  if unit_names.look_up(last_word + word) is not none { fail Problem.doubtful_product(last_word) }
+
+  // "m Joules" is as doubtful as "m J", though "mJoules" is no unit.
+  can_take_prefix = factor.prefix == :unprefixed and factor.base.takes_prefix()
+  if can_take_prefix and Prefix.all.any(prefix => prefix.symbol == last_word) {
+    fail Problem.stray_prefix(last_word, factor.base.symbol)
   }
 }
 
