@@ -48,3 +48,9 @@ check(f"[[0.{'9' * MILLION} J]]", "1.00 J", digits=3)
 check(f"[[1.245{'0' * MILLION}1 ± 0.025{'0' * MILLION}1 W]]", "(1.25 ± 0.03) W", digits=3)
 check(f"[[1-1.{'0' * MILLION}1 W]]", f"1–1.{'0' * MILLION}1 W", digits=15)
 check("[[1e999 ± 1e-999]]", f"1{'0' * 999}.{'0' * 999} ± 0.{'0' * 998}1", digits=2)
+
+doubtful = "[[400--700 nm]] [[1200 g/mm]] [[10^14-15 W]] [[10−6 Pa]] [[1 ns-25]] [[5 m Watts]]\n"
+check(doubtful * 30_000, doubtful * 30_000, flags=180_000)
+for flagged in [f"[[1{' ' * MILLION}{'-' * MILLION}2]]", f"[[1 J{' s' * 100_000}-{'7' * MILLION}]]"]:
+    check(flagged, flagged, flags=1)
+check(f"[[1 J{' kelvin' * 100_000}]]", f"1 J{'·K' * 100_000}")
