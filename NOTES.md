@@ -1,7 +1,7 @@
 # Notes
 
 ## Open questions about the spec
-- What should `--digits` do where the uncertainty would round to zero? Under `--digits 3`, `1064.23 ± 0.12 nm` would become (1.06 ± 0.00) µm, which rule 3 forbids, and so does rounding up to ± 0.01. Such a quantity isn't capped, like a range whose ends would meet, so it prints as (1.06423 ± 0.00012) µm with no flag. It could be shortened as far as its uncertainty allows instead, or flagged.
+- Is a mark a grating if only one of its two units is g/mm or L/mm, as in `500 mg/mm to 2 g/mm`? It's flagged, whichever number that is, since a needless flag does less harm than a wrong quantity. It could be read as a mass instead.
 
 ## Rules that must always hold
 1. Changing a prefix never changes my value or its significant digits, even for squared units.
@@ -17,7 +17,7 @@
 11. A style never changes which marks are flagged.
 12. Each number is rounded once, from what I typed, and never from a number that was already rounded.
 13. A quantity whose numbers print with N digits or fewer without a cap prints just the same under `--digits N`.
-14. Which kind of dash I type never decides whether a mark that could mean two things is flagged.
+14. Which kind of dash I type never decides whether a mark is flagged for two dashes, a grating, a power of ten that looks like a range, a dash right after a unit, or a stray prefix.
 15. Spelling out the unit that follows a stray prefix never gets a mark past its flag.
 
 ## Other rules
@@ -31,7 +31,6 @@ Reading
 - A comma in a number is flagged. Digits before the point may be in groups of three, as in `12 500`.
 - A typed power of ten is from −999 to 999, so that a short mark can't call for endless zeros. A unit's power is a whole number from −9 to 9, and not 0. There's no limit on digits.
 - If only one of two numbers has a unit, it's for both. If both have one, they may differ only in their prefixes, and for a level in decibels not even in those.
-- A mark is flagged as a grating if either of its numbers is typed in g/mm or L/mm, so `500 mg/mm to 2 g/mm` is too.
 - A power of ten belongs to its own number, unless it follows brackets. One on the value alone is flagged as README.md says, even if the value is zero, as in `0e3 ± 20 W`.
 - A hyphen and one digit right after a unit are a power, as in `cm-1`, unless a unit with a positive power follows, as in `1 ns-2 ns`. If they end the mark below a slash or with a full stop, as in `5 J/cm-2` and `5 cm-1.`, it's flagged.
 - These are flagged, since each could mean two things: `J/kg K`, `5 m W`, `5 mJ min`, `5 -0.1 mm` and a bare `C`.
@@ -70,5 +69,6 @@ Prefixes, where no unit is chosen
 
 Writing
 - Spaces in a quantity are no-break spaces, apart from those around "to". A degree of angle has none. A plus sign is dropped, and so is the minus of a zero.
+- What's printed may be flagged if it's marked again. `10 to 6 mbar` prints as 10–6 mbar, and `1200 mg/mm` as 1.200 g/mm.
 - A range keeps its direction. If it has a minus or a power of ten, it's written with "to", and the unit is repeated.
 - An end of a range that's zero has no say in the prefix, and shows no more decimals than the other end, after any cap.

@@ -98,7 +98,7 @@ The first line that covers a quantity chooses its unit, and an arrow outranks th
 | `[[10.456-20.5 ns]]` | 10.5–20.5 ns | Each end of a range is capped on its own |
 | `[[799.6-800.4 nm]]` | 799.6–800.4 nm | Neither is, if that would make two different ends equal |
 | `[[12.345 +- 0.678 mJ]]` | (12.3 ± 0.7) mJ | A value that would print with more than N digits is capped, and its uncertainty is shortened to match |
-| `[[123.42 +- 0.12 mJ]]` | (123.42 ± 0.12) mJ | It isn't capped if its uncertainty would round to zero |
+| `[[123.42 +- 0.12 mJ]]` | (123.42 ± 0.12) mJ | It isn't capped, or flagged, if its uncertainty would round to zero |
 
 Each number is rounded once, from what you typed. The prefix, the arrow and the style then work on the rounded numbers. So `[[1064 nm]]` prints as 1.06 µm, even under the line `200-3000 nm`, and `[[1.064 um -> nm]]` as 1.06 × 10³ nm.
 
@@ -145,7 +145,7 @@ Each number is rounded once, from what you typed. The prefix, the arrow and the 
 
 `[[25 deg C]]`, `[[10 ppm K-1]]` and `[[0.5 %/K]]` are read.
 
-**Two dashes.** A range is flagged if two dashes stand side by side between its ends, since the second may be a minus. Like the rules below, that holds for every kind of dash, inside brackets, and before an arrow.
+**Two dashes.** A range is flagged if two dashes stand side by side between its ends, since the second may be a minus. Like the next four rules, that holds for every kind of dash, inside brackets, and before an arrow.
 
 | Flagged | Type instead |
 |-|-|
@@ -197,7 +197,15 @@ Each number is rounded once, from what you typed. The prefix, the arrow and the 
 | `[[-140 dBc/Hz to -110 dBc/kHz]]` or `[[-30 dBm/nm +- 1 dBm/pm]]` | A level in decibels doesn't scale with its prefixes | Both numbers in one unit, as in `[[-30 +- 1 dBm/nm]]` |
 | `[[50 nm PV]]` | PV may be petavolts or "peak to valley" | `[[50 nm]] PV` |
 
-**Two that aren't flagged.** A digit right after a unit is its power. So `[[3V3]]` prints as 3 V³, and `[[0 V-5]]` as 0 V⁻⁵. Type `[[3.3 V]]` and `[[0-5 V]]`.
+**Some that aren't flagged.** Nothing tells these from a mark that's meant as it's read.
+
+| Typed | Read as | Printed | You may have meant |
+|-|-|-|-|
+| `[[10-19 cm2]]` | A range | 10–19 cm² | `[[10^-19 cm2]]` |
+| `[[25.4 - 0.1 mm]]` | A range | 25.4–0.1 mm | `[[25.3-25.4 mm]]` |
+| `[[6328 A]]` | Amperes | 6.328 kA | `[[6328 Å]]` or `[[6328 angstroms]]` |
+| `[[3V3]]` | A unit's power | 3 V³ | `[[3.3 V]]` |
+| `[[0 V-5]]` | A unit's power | 0 V⁻⁵ | `[[0-5 V]]` |
 
 ## What's proved, and what's tested
 
@@ -216,15 +224,18 @@ Proved, for every input on which the program doesn't panic or run forever:
   - Two numbers such as `2-3e14 W`. The first isn't zero and has no unit or power of ten, and the second has digits and then a power of ten.
   - An uncertainty such as `1.5e-3 +- 0.2 J`. The value has digits and then a power of ten, the uncertainty has no power, and they don't each have a unit.
   - An uncertainty such as `1.45 +- 2%`, with no brackets. Its only unit is the second number's %, ppm or ppb, and the first isn't zero and, ignoring its sign, is no larger than the second.
+  - A range such as `10^14-15 W/cm2`. It's joined by a dash, the first number has a power of ten, the second has none, and they don't each have a unit.
+  - A range such as `25.4 mm-0.1`. Its dash touches the first end's unit, and the second end has no unit.
+  - A quantity with a number in g/mm or L/mm.
   - A level whose two numbers have different prefixes, such as `-140 dBc/Hz to -110 dBc/kHz`.
   - A mark that holds nothing but the digits 0 to 9.
 
 Only tested:
-- Reading each number, sign, unit and power of ten, in all their spellings, telling a range from an uncertainty, and that no part of a mark is ignored.
+- Reading each number, sign, unit and power of ten, in all their spellings, telling a range from an uncertainty, which sign joins a range and whether it touches the first end, and that no part of a mark is ignored.
 - Numbers with round brackets, as in `(2-3)e14` and `1.234(56)e-3`: that both are kept, and that a power of ten after the brackets is for both. Their rounding and printing are proved.
 - Reading the unit after an arrow and the lines of a style, opening the file that you name, refusing a bad line or a bad `--digits`, and the wording of each message.
 - The tables of prefixes and units, which units are levels, which tolerances are a share of the value, and what %, ppm and ppb stand for.
-- That the other marks under "Marks that could mean two things" are flagged, and that clear marks aren't. REVIEWS.md lists some marks that are misread or needlessly flagged.
+- That the other marks under "Marks that could mean two things" are flagged, such as `400--700 nm`, `10-6 mbar` and `1500 m Joules`, with any kind of dash, and that clear marks aren't. REVIEWS.md lists some marks that were misread or needlessly flagged, and those that no rule above covers still are.
 - Which prefix reads best, how many decimals a range's zero end shows, and when a power of ten or "to" is written.
 - That no note makes the program panic or hang. A few things are checked as it runs, such as that arithmetic doesn't overflow and that a whole number isn't written with zeros that it doesn't have, and it would panic if one failed.
 
