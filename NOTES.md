@@ -1,74 +1,64 @@
 # Notes
 
-## Open questions about the spec
-- Is a mark a grating if only one of its two units is g/mm or L/mm, as in `500 mg/mm to 2 g/mm`? It's flagged, whichever number that is, since a needless flag does less harm than a wrong quantity. It could be read as a mass instead.
-
 ## Rules that must always hold
-1. Changing a prefix never changes my value or its significant digits, even for squared units.
+1. Changing a prefix never changes my value or its significant digits, whether the program or I chose the unit, whichever prefixes change and whatever their powers.
 2. A value and its uncertainty end at the same decimal place.
-3. Rounding gives the nearest number at that place, and never makes my uncertainty vanish.
+3. Each number is rounded once, from what I typed, to the nearest number at its place. Rounding never makes my uncertainty vanish.
 4. Both ends of a range share one unit.
 5. A mark that can't be read stays as I typed it, and I'm told where it is.
 6. Nothing outside the marks changes.
 7. A power of ten that could be meant for one number or for both is never guessed at, however it's typed, and whichever side of the ± it's on.
 8. A quantity that I give a unit, by arrow or by style, is printed in exactly that unit, or else stays as typed and is flagged.
-9. Choosing a unit never changes my value or its significant digits, whichever prefixes change and whatever their powers.
-10. Given the same value and digits, the prefixes that I typed never decide which line of the style covers a quantity, decibel levels aside.
-11. A style never changes which marks are flagged.
-12. Each number is rounded once, from what I typed, and never from a number that was already rounded.
-13. A quantity whose numbers print with N digits or fewer without a cap prints just the same under `--digits N`.
-14. Which kind of dash I type never decides whether a mark is flagged for two dashes, a grating, a power of ten that looks like a range, a dash right after a unit, or a stray prefix.
-15. Spelling out the unit that follows a stray prefix never gets a mark past its flag.
+9. Given the same value and digits, the prefixes that I typed never decide which line of the style covers a quantity, decibel levels aside.
+10. A style never changes which marks are flagged.
+11. A quantity whose numbers print with N digits or fewer without a cap prints just the same under `--digits N`.
+12. Spelling never gets a mark past these flags: two dashes, a grating, a power of ten that looks like a range, a dash right after a unit, and a stray prefix. Which kind of dash I type never decides them, and nor does spelling out the unit after a stray prefix.
 
 ## Other rules
 Marks
 - A mark may wrap across lines, and its quantity is then printed on one. It has to close before the next one opens.
-- `\[[` opens no mark, and is printed as it is, with its backslash.
 - Of three or more opening brackets, the last two open the mark, as in `[[[5 nm]]]`. The first `]]` closes it.
+- `\[[` opens no mark, and is printed as it is, with its backslash.
 
-Reading
+Numbers
+- Digits before the point may be in groups of three, as in `12 500`. There's no limit on digits.
+- A typed power of ten is from −999 to 999, so that a short mark can't call for endless zeros. It belongs to its own number, unless it follows brackets.
 - A dash is a hyphen of any of three kinds (-, U+2010, U+2011), a minus sign, an en dash or an em dash. Any other, such as a figure dash, is flagged wherever it is.
-- A comma in a number is flagged. Digits before the point may be in groups of three, as in `12 500`.
-- A typed power of ten is from −999 to 999, so that a short mark can't call for endless zeros. A unit's power is a whole number from −9 to 9, and not 0. There's no limit on digits.
-- If only one of two numbers has a unit, it's for both. If both have one, they may differ only in their prefixes, and for a level in decibels not even in those.
-- A power of ten belongs to its own number, unless it follows brackets. One on the value alone is flagged as README.md says, even if the value is zero, as in `0e3 ± 20 W`.
+
+Units
+- If only one of two numbers has a unit, it's for both. If both have one, they may differ only in their prefixes.
+- A unit's power is a whole number from −9 to 9, and not 0.
 - A hyphen and one digit right after a unit are a power, as in `cm-1`, unless a unit with a positive power follows, as in `1 ns-2 ns`. If they end the mark below a slash or with a full stop, as in `5 J/cm-2` and `5 cm-1.`, it's flagged.
-- These are flagged, since each could mean two things: `J/kg K`, `5 m W`, `5 mJ min`, `5 -0.1 mm` and a bare `C`.
-- A space multiplies after a %, ppm, ppb or degree that has a power typed on it, so `5 deg2 s` is `5°²·s`.
-- A word in capitals that follows a unit and a space is flagged if its prefix is too large for the house style, as in `50 nm PV` and `35 fs TL`.
-- An uncertainty that's zero, negative or different on each side is flagged.
-- A tolerance in %, ppm or ppb is a share of the value. `50 % ± 2 %` and `50 ± 2 %` are percentage points, and a share of a level in decibels, °C or °F is flagged.
-- A slash or a `*` joins a unit on to %, ppm or ppb even after a space. So `10 ± 2 ppm /K` is read, though `10 ± 2 ppm K-1` is flagged.
-- `dBm/nm`, `dBc/Hz` and `dB/Hz` are levels too, but `dB/km` and `°C/W` aren't.
-- `10 ppm/K ± 2 ppm` is flagged, since it may mean 2 ppm/K, and so is a finer ratio, as in `± 500 ppb`. A coarser one is a share, as in `10 ppm/K ± 5 %`.
+- These are flagged, since each could mean two things: `J/kg K`, `5 mJ min` and a bare `C`. So is a word in capitals that follows a unit and a space, if its prefix is too large for the house style, as in `35 fs TL`.
+- A %, ppm, ppb or degree is joined to the next unit by a slash or a `*`, even after a space, as in `10 ± 2 ppm /K`. A space alone will do if it has a power typed on it, as in `5 deg2 s`.
+- `dBm/nm`, `dBc/Hz` and `dB/Hz` are levels, but `dB/km` and `°C/W` aren't.
+
+Uncertainties
+- An uncertainty that's zero or negative is flagged, and so is one that's different on each side, such as `5 -0.1 mm`.
+- A tolerance in %, ppm or ppb is a share of the value as it was typed, before any cap. `50 % ± 2 %` is percentage points, and a share of a level in decibels, °C or °F is flagged.
+- `10 ppm/K ± 500 ppb` is flagged as `10 ppm/K ± 2 ppm` is. A coarser ratio is a share, as in `10 ppm/K ± 5 %`.
+- A share drops the zeros that it has beyond the value's last place. So 2 % of `100` is `2`, and 2 % of `100.0` is `2.0`.
 
 Digits
-- Every digit that's typed is significant, from the first that isn't zero. So `1500 fs` becomes `1.500 ps`, and `0.5 mJ` stays `0.5 mJ`, since `500 µJ` would claim two more digits.
-- A share of a value drops the zeros that it has beyond the value's last place. So 2 % of `100` is `2`, and 2 % of `100.0` is `2.0`.
-- A value with fewer decimals than its uncertainty gains zeros, as in `5.00 ± 0.02`.
+- Every digit that's typed is significant, from the first that isn't zero. So `0.00120` has three, a zero has none, and `0.5 mJ` stays `0.5 mJ`, since `500 µJ` would claim two more.
+- A value with fewer decimals than its uncertainty gains zeros, as in `5.00 ± 0.02`. They count towards a cap, so `5 ± 0.012` is capped at three as `5.00 ± 0.01`.
+- A cap compares the ends of a range by sign and value, and not by how they're typed. So at three digits `999.6 mJ to 1 J` isn't capped, and `1.2345-1.23450` is.
 
-Capping digits
-- Only significant digits count towards the cap, so `0.00120` has three, and a zero has none. The zeros that a value gains from its uncertainty count, so `5 ± 0.012` is capped at three as `5.00 ± 0.01`.
-- The ends of a range are compared by sign and value, and not by how they're typed. So at three digits `999.6 mJ to 1 J` isn't capped, and `1.2345-1.23450` is.
-- A tolerance such as 2 % is a share of the value as it was typed, and not as it's capped.
-
-Choosing a unit
+Arrows and styles
 - A mark is cut at its first `->` or `→`. What's before that is read or flagged as if it were the whole mark. Another dash, as in `–>`, makes no arrow.
 - A chosen unit fits only if its parts are in the same order on each side of the slash, so `mrad mm` doesn't fit `mm mrad`.
-- A stray prefix is refused in a chosen unit too, so `m joules` is flagged after an arrow and is a bad line in a style, as `m J` is.
+- A stray prefix is refused in a chosen unit too, so `m J` and `m joules` are flagged after an arrow and are bad lines in a style.
 - In a chosen unit, a lone zero that would take a power of ten prints as 0, so `0 m -> mm` is `0 mm`. So limits that start at 0 cover a zero, however it's typed.
 - A style's limits have no brackets, and no unit between them. So `(200-3000) nm` and `200 nm-3000 nm` are refused, and so is a comment at the end of a line.
 - Spaces of any kind around a line of a style are ignored, and so are Windows line ends and a byte-order mark. A style that isn't UTF-8 can't be read, even if only a comment is at fault.
 
 Prefixes, where no unit is chosen
-- A typed prefix isn't kept, even for a wavelength, so `1064 nm` becomes `1.064 µm`.
 - Only the first unit above the slash changes its prefix, so `/cm²` and `cm⁻¹` stay. If two numbers each have a unit, the other prefixes are the first's.
-- Of the prefixes that add no zeros, the one that brings the number nearest to the span from 1 to 999 wins, and the smaller one in a tie. Both ends of a range count. Of a value and its uncertainty, the larger counts.
+- Of the prefixes that add no zeros, the one that brings the number nearest to the span from 1 to 999 wins, whichever was typed, and the smaller one in a tie. Both ends of a range count, unless one is zero. Of a value and its uncertainty, the larger counts.
 - Prefixes go in steps of a thousand, and each unit has its own span of them, in src/unit.stet. So there are no kiloseconds. Centimetres are used where they read better than any other, as in `10 cm`.
 - If every prefix would add zeros or leave the number below 0.0001, it's written with a power of ten and no prefix, or in kilograms.
 
 Writing
 - Spaces in a quantity are no-break spaces, apart from those around "to". A degree of angle has none. A plus sign is dropped, and so is the minus of a zero.
+- A range keeps its direction. If it has a minus or a power of ten, it's written with "to", and the unit is repeated. An end that's zero shows no more decimals than the other end, after any cap.
 - What's printed may be flagged if it's marked again. `10 to 6 mbar` prints as 10–6 mbar, and `1200 mg/mm` as 1.200 g/mm.
-- A range keeps its direction. If it has a minus or a power of ten, it's written with "to", and the unit is repeated.
-- An end of a range that's zero has no say in the prefix, and shows no more decimals than the other end, after any cap.

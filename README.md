@@ -152,7 +152,7 @@ Each number is rounded once, from what you typed. The prefix, the arrow and the 
 | `[[400--700 nm]]` | `[[400-700 nm]]` |
 | `[[-20--10 degC]]` | `[[-20 to 10 degC]]`, or else `[[-20 to -10 degC]]` or `[[-20 - -10 degC]]` |
 
-**A grating.** A quantity is flagged if its whole unit is grams or litres per millimetre, however that's spelled. `g/m`, `mg/mm` and `g/mm2` are read, and an arrow or a style may still choose g/mm.
+**A grating.** A quantity is flagged if the whole unit of either number is grams or litres per millimetre, however that's spelled. `g/m`, `mg/mm` and `g/mm2` are read, and an arrow or a style may still choose g/mm.
 
 | Flagged | If it's grooves or lines | If it's a mass or a volume |
 |-|-|-|
