@@ -37,9 +37,9 @@ pub fn eat_after_spaces(edit input: Scanner, token: Str) -> Bool {
   input.rest.trim_start().starts_with(token) and input.eat_token(token)
 }
 
-// Whether %, ppm or ppb comes next, with no power typed on it, and then a space and another unit.
-pub fn starts_spaced_ratio(input: Scanner) -> Bool {
-  var ahead = copy input
+// Whether it starts with %, ppm or ppb, with no power typed on it, and then a space and a unit.
+pub fn starts_spaced_ratio(typed_unit: Str) -> Bool {
+  var ahead = scan.new(typed_unit)
   word = read_word(edit ahead)
   starts_unit(ahead) and unit_names.look_up(word)?.base is some(:percent | :ppm | :ppb)
 }
