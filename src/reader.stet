@@ -9,7 +9,8 @@ import ./problem { Problem }
 import ./reading { ExactAmount, Reading }
 import ./spelling
 import ./term { Term }
-import ./unit_reader { eat_after_spaces, read_unit }
+import ./tokens { eat_after_spaces, eat_one_of, is_next }
+import ./unit_reader { read_unit }
 
 pub fn read(typed: Str) -> Reading {
   // However two numbers are joined, a power of ten that may be for both is never guessed at.
@@ -124,7 +125,7 @@ fn read_terms(edit input: Scanner, is_bracketed: Bool) -> Reading {
   }
 
   // The second dash of "-20--10" may be a minus, or half of LaTeX's range sign.
-  if input.rest.trim_start().starts_with("--") { fail Problem.two_dashes }
+  if is_next(input, "--") { fail Problem.two_dashes }
   if read_range_sign(edit input) is some(sign) {
     return judge.range(first, sign, read_term(edit input))
   }
@@ -155,14 +156,6 @@ pub fn read_range_sign(edit input: Scanner) -> RangeSign? {
 
   // The hyphen in "5 -0.1 mm" looks like a minus, and may be a tolerance on one side.
   if eat_after_spaces(edit input, "- ") { :spaced_dash } else { none }
-}
-
-fn eat_one_of(edit input: Scanner, signs: [Str]) -> Bool {
-  for sign in signs {
-    if eat_after_spaces(edit input, sign) { return true }
-  }
-
-  false
 }
 
 spec fn has_read_no_doubtful_pair() -> Bool {

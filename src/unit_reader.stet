@@ -3,6 +3,7 @@ import scan { Scanner }
 import unicode
 import ./number_reader { read_integer, read_raised }
 import ./problem { Problem }
+import ./tokens { eat_after_spaces, is_next }
 import ./unit { Base, Factor, Power, Prefix, Unit }
 import ./unit_names
 
@@ -32,11 +33,6 @@ pub fn read_lone_unit(text: Str) -> Unit? {
   if unit.is_empty() or not input.is_at_end() { none } else { unit }
 }
 
-// Unlike `eat_token`, this leaves the spaces if the token isn't there.
-pub fn eat_after_spaces(edit input: Scanner, token: Str) -> Bool {
-  input.rest.trim_start().starts_with(token) and input.eat_token(token)
-}
-
 // Whether it starts with %, ppm or ppb, with no power typed on it, and then a space and a unit.
 pub fn starts_spaced_ratio(typed_unit: Str) -> Bool {
   var ahead = scan.new(typed_unit)
@@ -53,7 +49,7 @@ fn read_divisor(edit input: Scanner) -> List<Factor> {
   }
 
   // People disagree on whether J/kg K divides by K.
-  is_continued = starts_unit(input) or input.rest.trim_start().starts_with("*")
+  is_continued = starts_unit(input) or is_next(input, "*")
   if is_continued or (factors.size > 1 and not has_brackets) { fail Problem.product_after_slash }
 
   factors
