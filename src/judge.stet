@@ -155,7 +155,7 @@ fn may_be_share_then_unit(first: Term, second: Term) -> Bool {
 fn may_be_share_of_pure_number(first: Term, second: Term) -> Bool {
   not first.has_unit()
     and not first.number.is_zero()
-    and tolerance.is_ratio(second.unit)
+    and second.unit.is_ratio()
     and tolerance.swamps(second.number, first.number)
 }
 

@@ -2,7 +2,7 @@
 import ./comparison
 import ./digit_values { powers_multiply, ten_to, whole, whole_from_the_front, whole_with_digit }
 import ./number { Digit, Number }
-import ./unit { Base, Unit }
+import ./unit { Unit, ratio_exponent }
 
 // The power of ten that a tolerance's unit stands for, if the tolerance is a share of the value.
 pub fn share_exponent(value_unit: Unit, tolerance_unit: Unit) -> Int? {
@@ -39,10 +39,6 @@ pub spec fn is_share(part: Number, value: Number, share: Number) -> Bool {
     and whole(part.digits) * ten_to(dropped) == whole(value.digits) * whole(share.digits)
     and (part.place >= value.place or part.digits.last() != 0)
     and part.is_negative == (share.is_negative and part.digits.size > 0)
-}
-
-pub fn is_ratio(unit: Unit) -> Bool {
-  unit.sole_base() is some(base) and ratio_exponent(base) is not none
 }
 
 pub fn swamps(tolerance: Number, value: Number) -> Bool {
@@ -92,17 +88,10 @@ fn product(left: [Digit], right: [Digit]) -> List<Digit> {
   digits
 }
 
-table ratio_exponent(base: Base) -> Int? {
-  :percent => -2
-  :ppm     => -6
-  :ppb     => -9
-  else     => none
-}
-
 // In "50 % ± 2 %" the tolerance is percentage points, and so it may be in "10 ppm/K ± 2 ppm". Of a
 // compound unit, a coarser ratio can only be a share, as in "10 ppm/K ± 5 %".
 fn may_be_points(value_unit: Unit, tolerance_exponent: Int) -> Bool {
-  if value_unit.sole_base() is some(base) { return ratio_exponent(base) is not none }
+  if value_unit.sole_base() is some(base) { return base.is_ratio() }
 
   value_unit.bases_above_slash().any(base => {
     ratio_exponent(base) is some(exponent) and tolerance_exponent <= exponent

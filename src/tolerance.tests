@@ -1,4 +1,4 @@
-import ./unit { Factor, Power }
+import ./unit { Base, Factor, Power }
 
 fn number_of(whole: Int) -> Number {
   Number(false, "{whole}".bytes.map(byte => Digit(byte - '0')), 0)

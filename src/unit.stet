@@ -70,6 +70,16 @@ pub table Base      | symbol: Str | smallest: Prefix = :unprefixed | largest: Pr
 
 pub fn Base.takes_prefix(self) -> Bool { @smallest != @largest }
 
+// The ratios, with the power of ten that each stands for.
+pub table ratio_exponent(base: Base) -> Int? {
+  :percent => -2
+  :ppm     => -6
+  :ppb     => -9
+  else     => none
+}
+
+pub fn Base.is_ratio(self) -> Bool { ratio_exponent(self) is not none }
+
 pub type Power = Int where -9 <= it <= 9 and it != 0
 
 // The power covers the prefix too: a mm² is (10⁻³ m)².
@@ -107,6 +117,8 @@ pub fn Unit.is_level(self) -> Bool {
     base is :decibel_milliwatt | :decibel_carrier or (base == :decibel and has_hertz)
   })
 }
+
+pub fn Unit.is_ratio(self) -> Bool { @sole_base() is some(base) and base.is_ratio() }
 
 pub fn Unit.sole_base(self) -> Base? {
   [factor] = @factors else return none

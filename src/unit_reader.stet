@@ -37,7 +37,7 @@ pub fn read_lone_unit(text: Str) -> Unit? {
 pub fn starts_spaced_ratio(typed_unit: Str) -> Bool {
   var ahead = scan.new(typed_unit)
   word = read_word(edit ahead)
-  starts_unit(ahead) and unit_names.look_up(word)?.base is some(:percent | :ppm | :ppb)
+  starts_unit(ahead) and unit_names.look_up(word) is some(factor) and factor.base.is_ratio()
 }
 
 fn read_divisor(edit input: Scanner) -> List<Factor> {
@@ -81,7 +81,7 @@ fn read_product(edit input: Scanner, is_divisor: Bool) -> List<Factor> {
 
 // "100 ± 2 % mJ" is likelier to be a tolerance than a product, and "300 deg K" a temperature.
 fn check_space_after(base: Base) {
-  if base is :percent | :ppm | :ppb { fail Problem.unit_after_ratio }
+  if base.is_ratio() { fail Problem.unit_after_ratio }
   if base == :degree { fail Problem.unit_after_degree }
 }
 
