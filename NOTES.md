@@ -31,6 +31,7 @@ Units
 - A hyphen and one digit right after a unit are a power, as in `cm-1`, unless a unit with a positive power follows, as in `1 ns-2 ns`. If they end the mark below a slash or with a full stop, as in `5 J/cm-2` and `5 cm-1.`, it's flagged.
 - These are flagged, since each could mean two things: `J/kg K`, `5 mJ min` and a bare `C`. So is a word in capitals that follows a unit and a space, if its prefix is too large for the house style, as in `35 fs TL`.
 - A %, ppm, ppb or degree is joined to the next unit by a slash or a `*`, even after a space, as in `10 ± 2 ppm /K`. A space alone will do if it has a power typed on it, as in `5 deg2 s`.
+- Above a slash, two words that spell one unit without their space are flagged as a stray prefix is, as in `5 dB m`. Both kinds are read if the second word has a negative power, or the first has any but 1, as in `5 m s-1` and `5 m2 K`.
 - `dBm/nm`, `dBc/Hz` and `dB/Hz` are levels, but `dB/km` and `°C/W` aren't.
 
 Uncertainties

@@ -4,8 +4,11 @@ import unicode
 import ./number_reader { read_integer, read_raised }
 import ./problem { Problem }
 import ./tokens { eat_after_spaces, is_next }
-import ./unit { Base, Factor, Power, Prefix, Unit }
+import ./unit { Factor, Power, Prefix, Unit }
 import ./unit_names
+
+// A factor, and how it's spelled. In "m^1" a power is typed, though it's the same factor as "m".
+type TypedFactor { factor: Factor, word: Str, has_typed_power: Bool }
 
 // Returns an empty unit if none comes next.
 pub fn read_unit(edit input: Scanner) -> Unit {
@@ -56,57 +59,61 @@ fn read_divisor(edit input: Scanner) -> List<Factor> {
 }
 
 fn read_product(edit input: Scanner, is_divisor: Bool) -> List<Factor> {
-  var factors = List<Factor>(), is_spaced = false, last_word = ""
-  var last_bare: Base? = none  // The last factor's base, if no power was typed on it.
+  var previous = read_factor(edit input, is_divisor)
+  var factors: List<Factor> = [previous.factor]
   loop {
-    start = input.offset()
-    word = copy next_word(input)
-    factor = read_factor(edit input, is_divisor)
-
-    if is_spaced and factor.power > 0 {
-      if last_bare is some(base) { check_space_after(base) }
-
-      // A divisor's brackets already show that the m of W/(m K) is no prefix.
-      if not is_divisor { check_spaced_product(last_word, word, factor) }
-    }
-
-    factors.push(factor)
-    last_word = if factor.power == 1 { word } else { "" }
-    last_bare = if input.text_since(start).ends_with(word) { factor.base } else { none }
-
     is_spaced = not eat_after_spaces(edit input, "*")
     if is_spaced and not starts_unit(input) { return factors }
+
+    next = read_factor(edit input, is_divisor)
+    if is_spaced { check_space_multiplies(previous, next, is_divisor) }
+    factors.push(next.factor)
+    previous = next
   }
 }
 
-// "100 ± 2 % mJ" is likelier to be a tolerance than a product, and "300 deg K" a temperature.
-fn check_space_after(base: Base) {
-  if base.is_ratio() { fail Problem.unit_after_ratio }
-  if base == :degree { fail Problem.unit_after_degree }
-}
+// A space between two units may mean something else. Of the flags that fit, the first here wins.
+fn check_space_multiplies(left: TypedFactor, right: TypedFactor, is_divisor: Bool) {
+  // The negative power of "ppm K-1" or "m s-1" shows that it's a product.
+  if right.factor.power < 0 { return }
 
-// A space multiplies, but "5 m W" is likelier to be milliwatts, and "5 mJ min" a minimum.
-fn check_spaced_product(last_word: Str, word: Str, factor: Factor) {
-  if word is "min" | "in" | "as" | "am" or is_abbreviation(word, factor) {
-    fail Problem.doubtful_product(word)
+  // "100 ± 2 % mJ" is likelier to be a tolerance, and "300 deg K" a temperature. Neither would have
+  // a power typed on its first word, not even a 1.
+  if not left.has_typed_power {
+    if left.factor.base.is_ratio() { fail Problem.unit_after_ratio }
+    if left.factor.base == :degree { fail Problem.unit_after_degree }
   }
 
-  if last_word.is_empty() { return }
-  if unit_names.look_up(last_word + word) is not none { fail Problem.doubtful_product(last_word) }
-
-  // "m Joules" is as doubtful as "m J", though "mJoules" is no unit.
-  can_take_prefix = factor.prefix == :unprefixed and factor.base.takes_prefix()
-  if can_take_prefix and Prefix.all.any(prefix => prefix.symbol == last_word) {
-    fail Problem.stray_prefix(last_word, factor.base.symbol)
-  }
+  // A divisor's brackets already show that the m of W/(m K) is a unit of its own.
+  if is_divisor { return }
+  if may_be_english(right) { fail Problem.doubtful_product(right.word) }
+  if split_unit_problem(left, right) is some(problem) { fail problem }
 }
 
-// The PV of "50 nm PV" is "peak to valley", since the house style has no petavolts.
-fn is_abbreviation(word: Str, factor: Factor) -> Bool {
-  word == word.upper_ascii() and factor.prefix.exponent > factor.base.largest.exponent
+// "5 mJ min" may be a minimum. The PV of "50 nm PV" is "peak to valley", since the house style has
+// no petavolts.
+fn may_be_english(typed: TypedFactor) -> Bool {
+  is_past_house_style = typed.factor.prefix.exponent > typed.factor.base.largest.exponent
+  typed.word is "min" | "in" | "as" | "am"
+    or (is_past_house_style and typed.word == typed.word.upper_ascii())
 }
 
-fn read_factor(edit input: Scanner, is_divisor: Bool) -> Factor {
+// The flag for two words that may be one unit with a stray space in it, if they may.
+fn split_unit_problem(left: TypedFactor, right: TypedFactor) -> Problem? {
+  // Only a power other than 1 shows that the left word is whole, so "m^1 W" is flagged too.
+  if left.factor.power != 1 { return none }
+
+  // Closing the space gives a unit, as in "m W" and "dB m".
+  if unit_names.look_up(left.word + right.word) is not none { return :doubtful_product(left.word) }
+
+  // "mJoules" is no unit, so "m Joules" needs other advice.
+  base = right.factor.base
+  can_take_prefix = right.factor.prefix == :unprefixed and base.takes_prefix()
+  is_stray = can_take_prefix and Prefix.all.any(prefix => prefix.symbol == left.word)
+  if is_stray { :stray_prefix(left.word, base.symbol) } else { none }
+}
+
+fn read_factor(edit input: Scanner, is_divisor: Bool) -> TypedFactor {
   word = read_word(edit input)
   if word.is_empty() { fail Problem.no_unit }
   var factor = unit_names.look_up(word) else fail Problem.unknown_unit(word)
@@ -115,8 +122,9 @@ fn read_factor(edit input: Scanner, is_divisor: Bool) -> Factor {
     factor.base = if read_word(edit input).starts_with("C") { :celsius } else { :fahrenheit }
   }
 
+  power_start = input.offset()
   factor.power = Power.of(read_power(edit input, is_divisor)) else fail Problem.bad_power
-  factor
+  TypedFactor { factor, word, has_typed_power: input.offset() > power_start }
 }
 
 fn read_power(edit input: Scanner, is_divisor: Bool) -> Int {

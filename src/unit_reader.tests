@@ -65,6 +65,21 @@ test "a unit that's wrong or could mean two things is refused" {
   expect read("m s-1") == "m:1 s:-1"
 }
 
+test "of the flags that fit a space between two units, the earliest in the list wins" {
+  expect read("% min") fails :unit_after_ratio
+  expect read("deg PV") fails :unit_after_degree
+  expect read("m in") fails Problem.doubtful_product("in")
+  expect read("dB m") fails Problem.doubtful_product("dB")
+  expect read("m Ohms") fails Problem.doubtful_product("m")
+  expect read("m Joules") fails Problem.stray_prefix("m", "J")
+}
+
+test "a typed power of 1 joins a unit on to a ratio or a degree, but not to a stray prefix" {
+  expect read("%^1 W") == "%:1 W:1"
+  expect read("m^1 W") fails Problem.doubtful_product("m")
+  expect read("m^1 Watts") fails Problem.stray_prefix("m", "W")
+}
+
 const ratios_and_degrees = [
   "%", "percent", "Percent", "ppm", "PPM", "ppb", "°", "º", "˚", "deg", "degree", "Degrees",
 ]
