@@ -1,13 +1,11 @@
 // Keyboards, word processors and PDFs each have their own minus, space and µ. This module picks one
 // of each, so that the readers only need to know that one.
-import ./numerals { raised }
-
-const superscript_digits: List<Char> = "⁰¹²³⁴⁵⁶⁷⁸⁹".char_list()
+import ./superscripts
 
 pub fn normalize(typed: Str) -> Text {
   var text = "", is_raised = false
   for char in typed.replace("**", "^").chars {
-    lowered = from_superscript(char)
+    lowered = superscripts.lowered(char)
 
     // The braces keep a digit that follows 10³ out of its power.
     if lowered is not none and not is_raised { text.add("^\{") }
@@ -19,23 +17,6 @@ pub fn normalize(typed: Str) -> Text {
   if is_raised { text.add("}") }
 
   text
-}
-
-pub fn superscript(number: Int) -> Text {
-  claim result.bytes == raised(number)
-
-  var text = ""
-  for byte in "{number}".bytes {
-    text.push_char(if byte == '-' { '⁻' } else { superscript_digits[byte - '0'] })
-  }
-
-  text
-}
-
-fn from_superscript(char: Char) -> Char? {
-  if char == '⁻' { return '-' }
-  if char == '⁺' { return '+' }
-  Char('0' + u8(try superscript_digits.find(char)))
 }
 
 fn usual_form(char: Char) -> Char {

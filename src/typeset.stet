@@ -5,9 +5,9 @@ import ./printed
 import ./quantity { Quantity, is_same_quantity, most_digits }
 import ./reader
 import ./rounding { Cap }
-import ./style
 import ./unit { Unit }
 import ./unit_choice { Rule, first_covering, has_same_digits, is_fit }
+import ./writer
 
 pub fn typeset(typed: Str, rules: [Rule] = [], cap: Cap? = none) -> Text {
   spec parts = arrow.cut(typed)
@@ -40,10 +40,10 @@ pub fn typeset(typed: Str, rules: [Rule] = [], cap: Cap? = none) -> Text {
   (before_arrow, after_arrow) = arrow.cut(typed)
   quantity = reader.read(before_arrow).rounded(cap)
   if after_arrow is some(after) {
-    return style.write(unit_choice.by_arrow(quantity, arrow.unit_after(after)))
+    return writer.write(unit_choice.by_arrow(quantity, arrow.unit_after(after)))
   }
 
-  style.write(unit_choice.by_style(quantity, rules) else prefix_choice.with_best_prefix(quantity))
+  writer.write(unit_choice.by_style(quantity, rules) else prefix_choice.with_best_prefix(quantity))
 }
 
 spec fn shows_in_house_unit(text: [u8], quantity: Quantity) -> Bool {

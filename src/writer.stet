@@ -1,10 +1,10 @@
-// Writes a quantity in the house style.
+// Writes a quantity in the house style, once its digits and its unit are settled.
 import ./number { Number }
 import ./prefix_choice { is_plain, is_plain_number }
 import ./printed
 import ./quantity { Quantity }
 import ./rounding { Measurement }
-import ./spelling
+import ./superscripts
 import ./unit { Factor, Unit }
 
 // A no-break space, which keeps a quantity on one line.
@@ -85,7 +85,7 @@ fn scientific_text(number: Number) -> Text {
 fn times_ten(exponent: Int) -> Text {
   claim result.bytes == printed.times_ten_to(exponent)
 
-  "{space}×{space}10{spelling.superscript(exponent)}"
+  "{space}×{space}10{superscripts.write(exponent)}"
 }
 
 // The unit, with the space that goes before it. A degree of angle has none.
@@ -115,6 +115,6 @@ fn product_text(factors: [Factor]) -> Text {
 fn factor_text(factor: Factor) -> Text {
   claim result.bytes == printed.spelled_factor(factor, 1)
 
-  power = if factor.power == 1 { "" } else { spelling.superscript(factor.power) }
+  power = if factor.power == 1 { "" } else { superscripts.write(factor.power) }
   "{factor.prefix.symbol}{factor.base.symbol}{power}"
 }
