@@ -1,8 +1,8 @@
-// Rounds a value and its uncertainty to the same decimal place, by their digits alone.
+// Rounds a number, or a value and its uncertainty to the same place, by their digits alone.
 import ./digit_values { nines_are_one_short, only_zeros_are_zero, ten_to, whole, whole_splits }
 import ./number { Digit, Number }
 
-// The most significant digits that a value is printed with. These limits come from the spec.
+// The most significant digits that a number keeps. README.md gives these limits for --digits.
 pub type Cap = Int where 2 <= it <= 15
 
 pub type Uncertainty = Number where not it.is_zero() and not it.is_negative

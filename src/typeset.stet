@@ -3,6 +3,7 @@ import ./arrow
 import ./prefix_choice
 import ./printed
 import ./quantity { Quantity, is_same_quantity, most_digits }
+import ./quantity_rounding { rounded }
 import ./reader
 import ./rounding { Cap }
 import ./unit { Unit }
@@ -18,7 +19,7 @@ pub fn typeset(typed: Str, rules: [Rule] = [], cap: Cap? = none) -> Text {
   // With no arrow, whatever is read is rounded, and printed with those values and significant
   // digits. The first rule that covers it chooses its unit.
   claim if parts.1 is none and reader.read(typed) returns reading {
-    quantity = reading.rounded(cap)
+    quantity = rounded(reading, cap)
     succeeds
       and if first_covering(rules, quantity) is some(at) {
         shows_in(result.bytes, quantity, rules[at].unit)
@@ -30,7 +31,7 @@ pub fn typeset(typed: Str, rules: [Rule] = [], cap: Cap? = none) -> Text {
   // With one, it's printed in just that unit if that fits, and is flagged if not.
   claim if parts.1 is some(after) and arrow.unit_after(after) fails _ { fails }
   claim if parts.1 is some(after) and reader.read(parts.0) returns reading {
-    quantity = reading.rounded(cap)
+    quantity = rounded(reading, cap)
     if arrow.unit_after(after) returns chosen {
       succeeds == (quantity.unit.factors.size > 0 and is_fit(chosen, quantity.unit))
         and if succeeds { shows_in(result.bytes, quantity, chosen) }
@@ -38,7 +39,7 @@ pub fn typeset(typed: Str, rules: [Rule] = [], cap: Cap? = none) -> Text {
   }
 
   (before_arrow, after_arrow) = arrow.cut(typed)
-  quantity = reader.read(before_arrow).rounded(cap)
+  quantity = rounded(reader.read(before_arrow), cap)
   if after_arrow is some(after) {
     return writer.write(unit_choice.by_arrow(quantity, arrow.unit_after(after)))
   }
@@ -70,7 +71,7 @@ pub proof fn a_cap_changes_no_flag(typed: Str, rules: [Rule], one: Cap?, other: 
 
 pub proof fn a_cap_changes_nothing_within_it(typed: Str, rules: [Rule], cap: Cap) {
   claim if typeset(typed, rules) returns in_full and typeset(typed, rules, cap) returns text {
-    if reader.read(arrow.cut(typed).0) returns reading and reading.rounded(none) returns quantity {
+    if reader.read(arrow.cut(typed).0) returns reading and rounded(reading, none) returns quantity {
       text == in_full or most_digits(quantity.amount) > cap
     }
   }
