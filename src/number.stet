@@ -29,13 +29,13 @@ pub fn Number.magnitude(self) -> Int { @place + max(@digits.size - 1, 0) }
 // Multiplies by a power of ten, which only moves the decimal point.
 pub fn Number.shifted(self, places: Int) -> Number { Number { ..self, place: @place + places } }
 
-// Whether it can be written with no power of ten. A 5 in the hundreds can't, since the zeros of 500
-// would pass for significant digits.
-pub fn Number.can_be_plain(self) -> Bool { @place <= 0 or @is_zero() }
+// Whether digits and a decimal point can show it. They can't show a 5 in the hundreds, since the
+// zeros of 500 would pass for significant digits.
+pub fn Number.fits_decimal_text(self) -> Bool { @place <= 0 or @is_zero() }
 
 // Writes the digits with a decimal point, as in 0.050.
-pub fn Number.plain_text(self) -> Text {
-  require @can_be_plain()
+pub fn Number.decimal_text(self) -> Text {
+  require @fits_decimal_text()
   claim has_digits_of(result.bytes, self) and decimals_in(result.bytes) == max(-@place, 0)
 
   decimals = max(-@place, 0)

@@ -5,7 +5,7 @@ fn read(typed: Str) -> (Text, Text) {
   text = spelling.normalize(typed)
   var input = scan.new(text)
   number = read_number(edit input)
-  (number.plain_text(), copy input.rest)
+  (number.decimal_text(), copy input.rest)
 }
 
 test "a number can be typed in many ways" {
@@ -48,9 +48,13 @@ test "what isn't a number is refused" {
   expect read("1e-999").0.size == 1001
 }
 
-test "plain text reads back as the same number" (is_negative: Bool, digits: [Digit], decimals: u8) {
+test "decimal text reads back as the same number" (
+  is_negative: Bool,
+  digits: [Digit],
+  decimals: u8,
+) {
   number = Number(is_negative, digits, -Int(decimals))
-  text = spelling.normalize(number.plain_text())
+  text = spelling.normalize(number.decimal_text())
   var input = scan.new(text)
   expect read_number(edit input) == number and input.is_at_end()
 }

@@ -15,7 +15,7 @@ pub fn with_best_prefix(quantity: Quantity) -> Quantity {
   plain_choices = choices.filter(choice => is_plain(choice.amount))
   best = plain_choices.min_by(choice => deciding_numbers(choice.amount).sum(awkwardness))
 
-  // If no prefix helps, it will be written with a power of ten, in the plain SI unit.
+  // If no prefix helps, it will be written with a power of ten, in the SI's own unit.
   best else quantity.with_prefix(if first.base == :gram { :kilo } else { :unprefixed })
 }
 
@@ -27,7 +27,7 @@ pub spec fn keeps_other_prefixes(shown: Unit, typed: Unit) -> Bool {
   }
 }
 
-// Whether it's written with no power of ten.
+// What the house style prints with no power of ten is called plain, however it was typed.
 pub fn is_plain(amount: Amount) -> Bool { deciding_numbers(amount).all(is_plain_number) }
 
 // It needs no zeros that would pass for significant digits, and it's at least 0.0001.

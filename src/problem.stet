@@ -32,7 +32,7 @@ pub type Problem =
   | no_unit_after_arrow
   | prefix_on_level
   | no_rule
-  | limit_not_plain
+  | sign_or_power_on_limit
   | limits_out_of_order
   | unexpected(Text)
 
@@ -75,7 +75,7 @@ pub fn Problem.message(self) -> Text {
     :no_unit_after_arrow => "expected one unit after the arrow, and nothing else"
     :prefix_on_level => "a level in decibels can't change its prefixes"
     :no_rule => "expected one unit, or two limits and then one unit, as in 200-3000 nm"
-    :limit_not_plain => "a limit can't have a sign or a power of ten"
+    :sign_or_power_on_limit => "a limit can't have a sign or a power of ten"
     :limits_out_of_order => "the first limit has to be smaller than the second"
     :unexpected(text) => "didn't expect \"{text}\""
   }

@@ -104,7 +104,7 @@ test "any other unit with grams, litres or millimetres is read" {
   for typed in marks_in(unit, unit) { expect (typed, shown(typed)) != (typed, "refused") }
 }
 
-test "a dash after a power of ten isn't taken for a range to a plain number" {
+test "a dash after a power of ten isn't taken for a range to a number with none" {
   typed = each(
     "10^14-15 W/cm2",
     "10¹⁴–15 W/cm2",

@@ -8,7 +8,7 @@ fn number_of(typed: Str) -> Number {
 
 fn rounded(value: Str, uncertainty: Str) -> Text {
   measurement = Measurement(number_of(value), number_of(uncertainty))
-  "{measurement.value.plain_text()} {measurement.uncertainty.plain_text()}"
+  "{measurement.value.decimal_text()} {measurement.uncertainty.decimal_text()}"
 }
 
 test "the uncertainty keeps at most two digits, and the value ends with it" {

@@ -50,8 +50,8 @@ fn read_limit(edit input: Scanner) -> Number {
   _ = input.skip_to_token()
   start = input.offset()
   limit = read_number(edit input)
-  is_plain = input.text_since(start).bytes.all(byte => byte is '0'..='9' | '.' | ' ')
-  if not is_plain { fail Problem.limit_not_plain }
+  has_sign_or_power = input.text_since(start).bytes.any(byte => byte is not '0'..='9' | '.' | ' ')
+  if has_sign_or_power { fail Problem.sign_or_power_on_limit }
 
   limit
 }

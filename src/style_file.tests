@@ -39,7 +39,7 @@ fn problem_with(line: Str) -> Problem? {
 test "a limit has no sign or power of ten" {
   signed = ["-5-5 V", "+1-5 V", "1 to +5 V", "−0 to 5 V", "1--5 V"]
   for line in signed[..] + ["1e12-1e22 W/cm2", "1-5E0 V", "1 to 10^3 V", "1 to 5 × 10³ V"] {
-    expect (line, problem_with(line)) == (line, :limit_not_plain)
+    expect (line, problem_with(line)) == (line, :sign_or_power_on_limit)
   }
 }
 

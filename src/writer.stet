@@ -38,7 +38,7 @@ fn measurement_text(measurement: Measurement, unit: Str) -> Text {
 fn pair_text(measurement: Measurement) -> Text {
   claim printed.shows_pair(result.bytes, 0, measurement)
 
-  "{measurement.value.plain_text()}{space}±{space}{measurement.uncertainty.plain_text()}"
+  "{measurement.value.decimal_text()}{space}±{space}{measurement.uncertainty.decimal_text()}"
 }
 
 fn range_text(from: Number, to: Number, unit: Str) -> Text {
@@ -50,9 +50,9 @@ fn range_text(from: Number, to: Number, unit: Str) -> Text {
 
   // A dash is hard to tell from a minus.
   if from.is_negative or to.is_negative {
-    "{from.plain_text()}{unit} to {to.plain_text()}{unit}"
+    "{from.decimal_text()}{unit} to {to.decimal_text()}{unit}"
   } else {
-    "{from.plain_text()}–{to.plain_text()}{unit}"
+    "{from.decimal_text()}–{to.decimal_text()}{unit}"
   }
 }
 
@@ -72,14 +72,14 @@ fn wide_end_text(end: Number) -> Text {
 fn number_text(number: Number) -> Text {
   claim printed.shows_number(result.bytes, number)
 
-  if is_plain_number(number) { number.plain_text() } else { scientific_text(number) }
+  if is_plain_number(number) { number.decimal_text() } else { scientific_text(number) }
 }
 
 fn scientific_text(number: Number) -> Text {
   claim printed.shows_number(result.bytes, number)
 
   exponent = number.magnitude()
-  number.shifted(-exponent).plain_text() + times_ten(exponent)
+  number.shifted(-exponent).decimal_text() + times_ten(exponent)
 }
 
 fn times_ten(exponent: Int) -> Text {
