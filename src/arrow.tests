@@ -1,7 +1,5 @@
+import ./helpers { shown }
 import ./typeset { typeset }
-
-// With ordinary spaces, so that the cases are easy to read.
-fn shown(typed: Str) -> Text { typeset(typed).replace("\u{a0}", " ") }
 
 test "an arrow can be typed in two ways, with or without spaces" {
   sign = each(" -> ", "->", " → ", "→", "\u{a0}->\n  ")

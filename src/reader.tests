@@ -1,11 +1,5 @@
+import ./helpers { dashes, shown, shown_or_refused }
 import ./typeset { typeset }
-
-// With ordinary spaces, so that the cases are easy to read.
-fn printed(typed: Str) -> Text { typeset(typed).replace("\u{a0}", " ") }
-
-fn shown(typed: Str) -> Text {
-  printed(typed) catch _ { "refused" }
-}
 
 test "a range with two dashes side by side is refused" {
   typed = each(
@@ -17,7 +11,7 @@ test "a range with two dashes side by side is refused" {
     "20–−25 degC",
     "400--700 nm -> um",
   )
-  expect shown(typed) == "refused"
+  expect shown_or_refused(typed) == "refused"
 }
 
 test "a range with one dash, or with its minus set apart, is read" {
@@ -26,7 +20,6 @@ test "a range with one dash, or with its minus set apart, is read" {
   expect shown("400-700 nm") == "400–700 nm"
 }
 
-const dashes = ["-", "−", "–", "—", "\u{2010}", "\u{2011}"]
 const spaces = ["", " ", "\u{a0}", "\r\n  "]
 
 // Every way to give two ends their units, brackets and an arrow.
@@ -50,7 +43,7 @@ test "a dash is a range's minus only if it's apart from the dash before it" {
     for before in spaces {
       for after in spaces {
         for typed in marks_of(first, "{before}{dash}{minus}{after}", second) {
-          expect (typed, shown(typed)) == (typed, "refused")
+          expect (typed, shown_or_refused(typed)) == (typed, "refused")
         }
       }
     }
@@ -72,7 +65,7 @@ test "a grating's grooves or lines aren't taken for grams or litres" {
     "1200 +- 5 g/mm",
     "1200 g/mm -> kg/m",
   )
-  expect shown(typed) == "refused"
+  expect shown_or_refused(typed) == "refused"
 }
 
 test "a unit that's only like a grating's is read, and an arrow may choose g/mm" {
@@ -94,14 +87,19 @@ test "a quantity in grams or litres per millimetre is refused, however that's sp
   bottom = each("mm", "millimetre", "Millimeters")
   units = ["{top}/{bottom}", "{top} / ({bottom})", "{top}¹·{bottom}⁻¹", "{bottom}^-1*{top}"]
   for unit in dashes.map(dash => "{top} {bottom}{dash}1") + units {
-    for typed in marks_in(unit, other) { expect (typed, shown(typed)) == (typed, "refused") }
+    for typed in marks_in(unit, other) {
+      expect (typed, shown_or_refused(typed)) == (typed, "refused")
+    }
+
     expect shown("1.2 {other} -> {unit}").ends_with("/mm")
   }
 }
 
 test "any other unit with grams, litres or millimetres is read" {
   unit = each("g/m", "g/um", "kg/mm", "mL/mm", "g/mm2", "g2/mm", "g*mm", "mm/g", "g/mm/s", "J/mm")
-  for typed in marks_in(unit, unit) { expect (typed, shown(typed)) != (typed, "refused") }
+  for typed in marks_in(unit, unit) {
+    expect (typed, shown_or_refused(typed)) != (typed, "refused")
+  }
 }
 
 test "a dash after a power of ten isn't taken for a range to a number with none" {
@@ -113,7 +111,7 @@ test "a dash after a power of ten isn't taken for a range to a number with none"
     "(2e14-3) W/cm2",
     "10^-6-7 mbar",
   )
-  expect shown(typed) == "refused"
+  expect shown_or_refused(typed) == "refused"
 }
 
 test "a range that starts with a power of ten is read if it can mean only one thing" {
@@ -123,7 +121,7 @@ test "a range that starts with a power of ten is read if it can mean only one th
 }
 
 test "a power of ten that's pasted from a PDF isn't taken for a range" {
-  expect shown(each("10−6 mbar", "10-9 Torr", "(10–3) J")) == "refused"
+  expect shown_or_refused(each("10−6 mbar", "10-9 Torr", "(10–3) J")) == "refused"
 }
 
 test "any other range from 10, or downwards, is read" {
@@ -145,13 +143,13 @@ test "after a power of ten, a dash makes a range only with another power or a un
         with_word = marks_of(first, " to ", second)
         for at, typed in marks_of(first, sign, second) {
           has_two_units = typed.count("J/") == 2 and not typed.contains("->")
-          expect (typed, shown(typed))
-            == (typed, if has_two_units { printed(with_word[at]) } else { "refused" })
+          expect (typed, shown_or_refused(typed))
+            == (typed, if has_two_units { shown(with_word[at]) } else { "refused" })
         }
       }
 
       for second in ["3e14", "10^15", "10⁻⁷"] {
-        expect shown("{first}{sign}{second} W") == printed("{first} to {second} W")
+        expect shown("{first}{sign}{second} W") == shown("{first} to {second} W")
       }
     }
   }
@@ -165,8 +163,9 @@ test "a dash between whole numbers makes a range, unless it spells 10⁻¹ to 10
         is_power = first == "10" and sign == dash and second.size == 1 and second != "0"
         for (before, after) in [("", ""), (" ", "mbar"), ("( ", " )e3 J"), ("", " 1/cm -> 1/m")] {
           typed = "{before}{first}{sign}{second}{after}"
-          with_word = printed("{before}{first} to {second}{after}")
-          expect (typed, shown(typed)) == (typed, if is_power { "refused" } else { with_word })
+          with_word = shown("{before}{first} to {second}{after}")
+          expect (typed, shown_or_refused(typed))
+            == (typed, if is_power { "refused" } else { with_word })
         }
       }
     }
@@ -184,7 +183,7 @@ test "a dash right after a unit isn't taken for a range to a bare number" {
     "1 ns-25",
     "1500 cm-\n1",
   )
-  expect shown(typed) == "refused"
+  expect shown_or_refused(typed) == "refused"
 }
 
 test "a dash after a unit is read if it's a power, has a unit after it, or is set apart" {
@@ -196,7 +195,7 @@ test "a dash after a unit is read if it's a power, has a unit after it, or is se
 
 test "a stray space between a prefix and a unit's name is refused" {
   typed = each("1500 m Joules", "5 m Watts", "2 T hertz", "35 m seconds", "5 N m seconds")
-  expect shown(typed) == "refused"
+  expect shown_or_refused(typed) == "refused"
 }
 
 test "a unit's name is read after anything that can't be a stray prefix" {
@@ -209,7 +208,7 @@ test "a unit's name is read after anything that can't be a stray prefix" {
 test "a dash that isn't known gets no doubtful mark past its flag" {
   dash = each("\u{2012}", "\u{2015}", "\u{fe63}", "\u{ff0d}", "\u{ad}", "⁻")
   for typed in ["400--700 nm", "1200 g mm-1", "10^14-15 W", "10-6 mbar", "3 pW Hz-0.5", "1 ns-25"] {
-    expect (typed, shown(typed.replace("-", dash))) == (typed, "refused")
+    expect (typed, shown_or_refused(typed.replace("-", dash))) == (typed, "refused")
   }
 }
 

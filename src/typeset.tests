@@ -1,13 +1,7 @@
 import random
+import ./helpers { dashes, shown, shown_or_refused }
 import ./problem { Problem }
 import ./unit { Base }
-
-// With ordinary spaces, so that the cases are easy to read.
-fn shown(typed: Str) -> Text { typeset(typed).replace("\u{a0}", " ") }
-
-fn shown_or_refused(typed: Str) -> Text {
-  shown(typed) catch _ { "refused" }
-}
 
 test "the prefix puts the number between 1 and 999" {
   expect shown(each("1500 fs", "1.500ps", "1.500e-12 s", "0.001500 nanoseconds")) == "1.500 ps"
@@ -134,8 +128,6 @@ test "what may be a unit's power isn't taken for the end of a range" {
   expect shown_or_refused(typed) == "refused"
 }
 
-const hyphens = ["-", "–", "−", "—", "\u{2010}", "\u{2011}"]
-
 // Every unit as the last of a compound one, in each place that it can be.
 fn every_last_unit() -> List<Text> {
   places = [("", ""), ("J*", ""), ("/", ""), ("1/", ""), ("J/", ""), ("J/s/", ""), ("J/(s*", ")")]
@@ -143,9 +135,9 @@ fn every_last_unit() -> List<Text> {
 }
 
 test "a hyphen and one digit that end a mark are a power above a slash, or else refused" {
-  (hyphen, digit, stop) = (each(hyphens), each(0..=9), each("", "."))
+  (dash, digit, stop) = (each(dashes), each(0..=9), each("", "."))
   for last in every_last_unit() {
-    typed = "5 {last}{hyphen}{digit}{stop}"
+    typed = "5 {last}{dash}{digit}{stop}"
     is_power = not last.contains("/") and digit > 0 and stop == ""
     expect (typed, shown_or_refused(typed))
       == (typed, if is_power { shown("5 {last}^-{digit}") } else { "refused" })
@@ -153,23 +145,23 @@ test "a hyphen and one digit that end a mark are a power above a slash, or else 
 }
 
 test "a dash that touches a unit and isn't its power makes a range only if a unit follows" {
-  (hyphen, arrow) = (each(hyphens), each("", " -> "))
+  (dash, arrow) = (each(dashes), each("", " -> "))
   for last in every_last_unit() + ["m2", "cm-1", "J/cm2", "J/cm²", "J/cm^(2)"] {
     chosen = if arrow.is_empty() { "" } else { arrow + last }
     for end in ["20", "2.5", "0.5", ".5", "2e3", "+2", " 2", "\r\n  1"] {
-      typed = "5 {last}{hyphen}{end}{chosen}"
+      typed = "5 {last}{dash}{end}{chosen}"
       expect (typed, shown_or_refused(typed)) == (typed, "refused")
 
       as_range = shown("5 {last} to {end}{chosen}")
-      expect shown("5 {last}{hyphen}{end} {last}{chosen}") == as_range
-      expect shown("5 {last} {hyphen} {end}{chosen}") == as_range
+      expect shown("5 {last}{dash}{end} {last}{chosen}") == as_range
+      expect shown("5 {last} {dash} {end}{chosen}") == as_range
     }
 
-    expect shown("5 {last}{hyphen}2 {last}") == shown("5 {last} to 2 {last}")
+    expect shown("5 {last}{dash}2 {last}") == shown("5 {last} to 2 {last}")
   }
 
   for powered in ["m2", "cm-1", "J/cm2", "J/cm²", "J/cm^(2)"] {
-    expect shown_or_refused("5 {powered}{hyphen}2") == "refused"
+    expect shown_or_refused("5 {powered}{dash}2") == "refused"
   }
 }
 

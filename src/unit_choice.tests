@@ -1,10 +1,6 @@
+import ./helpers { shown }
 import ./style_file
 import ./typeset { typeset }
-
-// With ordinary spaces, so that the cases are easy to read.
-fn shown(typed: Str, style: Str) -> Text {
-  typeset(typed, style_file.read(style)).replace("\u{a0}", " ")
-}
 
 test "a line that's a unit covers every quantity that it fits" {
   style = "W/cm2\nJ/cm2\nmbar"

@@ -10,6 +10,10 @@ fn read(typed: Str) -> Text {
   if input.is_at_end() { shown } else { "{shown}|{input.rest}" }
 }
 
+fn read_or_refused(typed: Str) -> Text {
+  read(typed) catch _ { "refused" }
+}
+
 test "a compound unit can be typed in many ways" {
   typed = each(
     "mJ/cm^2",
@@ -98,7 +102,7 @@ test "only a sign or a negative power joins a unit on to a ratio or a degree" {
       for power in ["", "1", "^+2", "²", "^-1", "⁻²"] {
         signed = read("{before}{first}*{second}{power}{after}")
         spaced = "{before}{first}{space}{second}{power}{after}"
-        expect (spaced, read(spaced) catch _ { "refused" })
+        expect (spaced, read_or_refused(spaced))
           == (spaced, if power is "^-1" | "⁻²" { signed } else { "refused" })
       }
     }
@@ -128,15 +132,11 @@ test "a space multiplies by a word in capitals only if the house style has that 
     for second in capitals.chars {
       for word in ["{first}", "{first}{second}", "{first}{second}L"] {
         spaced = "{before} {word}{after}"
-        expect (spaced, read(spaced) catch _ { "refused" })
+        expect (spaced, read_or_refused(spaced))
           == (spaced, if is_house_unit(word) { read("{before}*{word}{after}") } else { "refused" })
       }
     }
   }
-}
-
-fn read_or_refused(typed: Str) -> Text {
-  read(typed) catch _ { "refused" }
 }
 
 // The names that a unit which takes prefixes goes by.

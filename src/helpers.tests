@@ -1,0 +1,15 @@
+// What several files of tests share. A rule's tests are beside the module that has the rule.
+import ./rounding { Cap }
+import ./style_file
+import ./typeset { typeset }
+
+pub const dashes = ["-", "−", "–", "—", "\u{2010}", "\u{2011}"]
+
+// What a mark prints, with ordinary spaces so that the cases are easy to read.
+pub fn shown(typed: Str, style: Str = "", cap: Cap? = none) -> Text {
+  typeset(typed, style_file.read(style), cap).replace("\u{a0}", " ")
+}
+
+pub fn shown_or_refused(typed: Str) -> Text {
+  shown(typed) catch _ { "refused" }
+}
