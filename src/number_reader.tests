@@ -1,3 +1,4 @@
+import ./helpers { shown }
 import ./spelling
 
 // Returns the number written out, and the text that's left.
@@ -46,6 +47,10 @@ test "what isn't a number is refused" {
   expect read(each("1,500", "1,5", "1.500,5")) fails :comma
   expect read(each("1e1000", "1e-1000", "10^99999999999999999999")) fails :exponent_too_large
   expect read("1e-999").0.size == 1001
+}
+
+test "the limit on a power of ten is on what's typed, and not on what's written" {
+  expect shown("12e999") == "1.2 × 10¹⁰⁰⁰"
 }
 
 test "decimal text reads back as the same number" (

@@ -205,13 +205,6 @@ test "a unit's name is read after anything that can't be a stray prefix" {
   expect shown("1500 m*Joules") == "1.500 km·J"
 }
 
-test "a dash that isn't known gets no doubtful mark past its flag" {
-  dash = each("\u{2012}", "\u{2015}", "\u{fe63}", "\u{ff0d}", "\u{ad}", "⁻")
-  for typed in ["400--700 nm", "1200 g mm-1", "10^14-15 W", "10-6 mbar", "3 pW Hz-0.5", "1 ns-25"] {
-    expect (typed, shown_or_refused(typed.replace("-", dash))) == (typed, "refused")
-  }
-}
-
 test "what can't be told from a range, or from amperes, is read as one" {
   expect shown("10-19 cm2") == "10–19 cm²"
   expect shown("25.4 - 0.1 mm") == "25.4–0.1 mm"

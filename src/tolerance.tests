@@ -1,4 +1,34 @@
+import ./helpers { shown, shown_or_refused }
+import ./typeset { typeset }
 import ./unit { Base, Factor, Power }
+
+test "a tolerance may be a share of the value" {
+  expect shown("100 mJ ± 2%") == "(100 ± 2) mJ"
+  expect shown("100.0 mJ ± 2%") == "(100.0 ± 2.0) mJ"
+  expect shown("-75 mV +/- 2 percent") == "(−75.0 ± 1.5) mV"
+  expect shown("1.234 J/cm2 ± 5 %") == "(1.234 ± 0.062) J/cm²"
+  expect shown("80 MHz ± 10 ppm") == "(80.0000 ± 0.0008) MHz"
+  expect typeset(each("0 J ± 2 %", "5 J ± 0 %", "5 J ± -2 %")) fails :bad_uncertainty
+}
+
+test "a percentage isn't a share of a ratio, a level or a temperature" {
+  expect shown(each("50 ± 2 %", "50 % ± 2 %")) == "(50 ± 2) %"
+  expect typeset(each("50 % ± 2 ppm", "10 dBm ± 2 %", "25 °C ± 2 %")) fails :different_units
+}
+
+test "a percentage isn't a share of a ratio or a level that's per something" {
+  ratios = ["10 ppm/K ± 2 ppm", "0.5 %/K ± 0.1 %", "50 ppm/K ± 500 ppb"]
+  levels = ["-140 dBc/Hz ± 2 %", "-30 dBm/nm ± 10 %", "-150 dB/Hz ± 2 %"]
+  for typed in ratios[..] + levels {
+    expect (typed, shown_or_refused(typed)) == (typed, "refused")
+  }
+}
+
+test "a percentage is a share of a loss, a drift or a finer ratio" {
+  expect shown("0.20 dB/km ± 5 %") == "(0.20 ± 0.01) dB/km"
+  expect shown("25 °C/W ± 4 %") == "(25 ± 1) °C/W"
+  expect shown("10 ppm/K ± 5 %") == "(10.0 ± 0.5) ppm/K"
+}
 
 fn number_of(whole: Int) -> Number {
   Number(false, "{whole}".bytes.map(byte => Digit(byte - '0')), 0)

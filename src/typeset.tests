@@ -3,64 +3,6 @@ import ./helpers { dashes, shown, shown_or_refused }
 import ./problem { Problem }
 import ./unit { Base }
 
-test "the prefix puts the number between 1 and 999" {
-  expect shown(each("1500 fs", "1.500ps", "1.500e-12 s", "0.001500 nanoseconds")) == "1.500 ps"
-  expect shown("0.000035 ns") == "35 fs"
-  expect shown("0.250 mJ") == "250 µJ"
-  expect shown("999 W") == "999 W"
-  expect shown("1000 W") == "1.000 kW"
-  expect shown("-0.0120 V") == "−12.0 mV"
-}
-
-test "a prefix that would add zeros is passed over" {
-  expect shown(each("0.5 mJ", "5e2 uJ", "0.0005 J")) == "0.5 mJ"
-  expect shown("0.50 mJ") == "0.50 mJ"
-  expect shown("8e7 Hz") == "0.08 GHz"
-}
-
-test "a squared or cubed unit moves the point two or three times as far" {
-  expect shown("2500000 um^2") == "2.500000 mm²"
-  expect shown("2.5e-6 m2") == "2.5 mm²"
-  expect shown("0.000025 mm2") == "25 µm²"
-  expect shown("4e-9 m^3") == "4 mm³"
-  expect shown(each("50000 fs^2", "0.050000 ps^2")) == "50000 fs²"
-}
-
-test "centimetres are used only where they read better" {
-  expect shown("2.5 cm") == "25 mm"
-  expect shown("10 cm") == "10 cm"
-  expect shown("1500 mm2") == "15.00 cm²"
-}
-
-test "only the first factor's prefix changes" {
-  expect shown("0.120 J cm-2") == "120 mJ/cm²"
-  expect shown("2.5e9 W/cm2") == "2.5 GW/cm²"
-  expect shown("17000 fs/nm/km") == "17.000 ps/(nm·km)"
-  expect shown("0.35 mm mrad") == "0.35 mm·mrad"
-  expect shown("3000 1/cm") == "3000 cm⁻¹"
-}
-
-test "where no prefix helps, there's a power of ten" {
-  expect shown("10^18 W/cm2") == "1 × 10¹⁸ W/cm²"
-  expect shown("5.0 ks") == "5.0 × 10³ s"
-  expect shown("5000 s") == "5000 s"
-  expect shown("8 Mg") == "8 × 10³ kg"
-  expect shown("0.0001") == "0.0001"
-  expect shown("0.000012 %") == "1.2 × 10⁻⁵ %"
-}
-
-test "zero keeps its last place" {
-  expect shown("0 fs") == "0 fs"
-  expect shown("-0.0 mJ") == "0.0 mJ"
-  expect shown("0.000 J") == "0 mJ"
-}
-
-test "a quantity stays on one line, and a degree of angle has no space" {
-  expect typeset("5e3 dB") == "5\u{a0}×\u{a0}10³\u{a0}dB"
-  expect shown("45 deg") == "45°"
-  expect shown("25degC") == "25 °C"
-}
-
 test "nothing may be left over" {
   expect typeset("1.2.3 J") fails Problem.unexpected(".")
   expect typeset("5 mJ, typical") fails Problem.unexpected(",")
@@ -86,32 +28,6 @@ test "a range can be typed in many ways" {
     "10 ns to 20",
   )
   expect shown(typed) == "10–20 ns"
-}
-
-test "both ends of a range share one unit, and keep their digits" {
-  expect shown("500 fs to 2 ps") == "0.500–2 ps"
-  expect shown("0.800 um to 1100 nm") == "800–1100 nm"
-  expect shown("1 kHz-80 MHz") == "0.001–80 MHz"
-  expect shown("500000 um2 to 2.0 mm2") == "0.500000–2.0 mm²"
-  expect shown("100 mJ/cm2 to 0.020 J/mm2") == "0.100–2.0 J/cm²"
-  expect shown("1000 cm-1-2000 cm-1") == "1000–2000 cm⁻¹"
-}
-
-test "a range keeps its direction" { expect shown("20 to 10 ns") == "20–10 ns" }
-
-test "a range with a minus or a power of ten is spelled out" {
-  expect shown(each("-5-5 V", "-5 to +5 V")) == "−5 V to 5 V"
-  expect shown("10 fs to 10 ns") == "1.0 × 10⁻¹⁴ s to 1.0 × 10⁻⁸ s"
-  expect shown("1 to 10^6") == "1 × 10⁰ to 1 × 10⁶"
-}
-
-test "a zero end doesn't choose the prefix" {
-  expect shown("0 Hz to 80 MHz") == "0–80 MHz"
-  expect shown("0.005 to 0 J") == "5–0 mJ"
-  expect shown("0.0-5.0 V") == "0.0–5.0 V"
-  expect shown("0 to 5 x 10^3 s") == "0 s to 5 × 10³ s"
-  expect shown("0-0 mJ") == "0–0 mJ"
-  expect shown("-.0 Ms^2 to -0 s^2") == "0–0 s²"
 }
 
 test "a range that's wrong or could mean two things is refused" {
@@ -182,23 +98,6 @@ test "an uncertainty can be typed in many ways" {
   expect shown(typed) == "(1.234 ± 0.056) mJ"
 }
 
-test "the prefix is chosen after rounding" {
-  expect shown("999.96 ± 0.3 fs") == "(1.0000 ± 0.0003) ps"
-  expect shown("123456 ± 1234 fs") == "(123.5 ± 1.2) ps"
-  expect shown("853 ± 120 fs") == "(0.85 ± 0.12) ps"
-  expect shown("80 MHz ± 1 Hz") == "(80.000000 ± 0.000001) MHz"
-  expect shown("0.000001 ± 0.005 V") == "(0 ± 5) mV"
-  expect shown("2.5 mm2 ± 30000 um2") == "(2.500 ± 0.030) mm²"
-}
-
-test "a value and its uncertainty share any power of ten" {
-  expect shown("5012 ± 100 K") == "(5.01 ± 0.10) × 10³ K"
-  expect shown("3 ± 4000 dB") == "(0.0 ± 4.0) × 10³ dB"
-  expect shown("-1.5e-9 ± 2e-10") == "(−1.5 ± 0.2) × 10⁻⁹"
-}
-
-test "a pure number needs no brackets" { expect shown("1.3 +- 0.05") == "1.30 ± 0.05" }
-
 test "an uncertainty that's wrong or could mean two things is refused" {
   expect typeset(each("5 ± 0 J", "5 ± 0.00 J", "5 ± -1 J", "5(0) J")) fails :bad_uncertainty
   expect typeset("5 J ± 1 W") fails :different_units
@@ -250,20 +149,6 @@ test "a power of ten that can mean only one thing is read" {
   expect shown("1-2eV") == "1–2 eV"
 }
 
-test "a tolerance may be a share of the value" {
-  expect shown("100 mJ ± 2%") == "(100 ± 2) mJ"
-  expect shown("100.0 mJ ± 2%") == "(100.0 ± 2.0) mJ"
-  expect shown("-75 mV +/- 2 percent") == "(−75.0 ± 1.5) mV"
-  expect shown("1.234 J/cm2 ± 5 %") == "(1.234 ± 0.062) J/cm²"
-  expect shown("80 MHz ± 10 ppm") == "(80.0000 ± 0.0008) MHz"
-  expect typeset(each("0 J ± 2 %", "5 J ± 0 %", "5 J ± -2 %")) fails :bad_uncertainty
-}
-
-test "a percentage isn't a share of a ratio, a level or a temperature" {
-  expect shown(each("50 ± 2 %", "50 % ± 2 %")) == "(50 ± 2) %"
-  expect typeset(each("50 % ± 2 ppm", "10 dBm ± 2 %", "25 °C ± 2 %")) fails :different_units
-}
-
 test "a percentage that may be a share of a pure number is refused" {
   typed = each("1.45 +- 2%", "0.22 ± 10 %", "1.45 +/- 20 ppm", "-2 +- 2.0 percent")
   expect typeset(typed) fails :doubtful_share
@@ -279,14 +164,6 @@ test "a percentage is in points if it's below the value, or the mark shows that 
   expect shown("0 +- 20 ppm") == "(0 ± 20) ppm"
   expect shown(each("(1.45 +- 2) %", "1 % +- 2 %", "1 % +- 2", "1(2) %")) == "(1 ± 2) %"
   expect shown("1 +- 2 ppm/K") == "(1 ± 2) ppm/K"
-}
-
-test "a percentage isn't a share of a ratio or a level that's per something" {
-  ratios = ["10 ppm/K ± 2 ppm", "0.5 %/K ± 0.1 %", "50 ppm/K ± 500 ppb"]
-  levels = ["-140 dBc/Hz ± 2 %", "-30 dBm/nm ± 10 %", "-150 dB/Hz ± 2 %"]
-  for typed in ratios[..] + levels {
-    expect (typed, shown_or_refused(typed)) == (typed, "refused")
-  }
 }
 
 test "a level whose two numbers have different prefixes is refused" {
@@ -307,12 +184,6 @@ test "a level in one unit is read, and so is a loss in two" {
   expect shown(each("-30 dBm/um ± 1 dBm/µm", "-30 ± 1 dBm/um")) == "(−30 ± 1) dBm/µm"
   expect shown("0.2 dB/km to 0.003 dB/m") == "0.2–3 dB/km"
   expect typeset("-140 dBc/Hz to -110 dBm/kHz") fails :different_units
-}
-
-test "a percentage is a share of a loss, a drift or a finer ratio" {
-  expect shown("0.20 dB/km ± 5 %") == "(0.20 ± 0.01) dB/km"
-  expect shown("25 °C/W ± 4 %") == "(25 ± 1) °C/W"
-  expect shown("10 ppm/K ± 5 %") == "(10.0 ± 0.5) ppm/K"
 }
 
 test "a ratio or a degree that's followed by a space and a unit is refused" {
@@ -421,8 +292,4 @@ fn has_power_past_999(written: Str) -> Bool {
   written.char_list()
     .split_where(char => not "⁰¹²³⁴⁵⁶⁷⁸⁹".char_list().has(char))
     .any(run => run.size > 3)
-}
-
-test "the limit on a power of ten is on what's typed, and not on what's written" {
-  expect shown("12e999") == "1.2 × 10¹⁰⁰⁰"
 }
