@@ -2,6 +2,7 @@
 import ./rounding { Cap }
 import ./style_file
 import ./typeset { typeset }
+import ./unit { Base }
 
 pub const dashes = ["-", "−", "–", "—", "\u{2010}", "\u{2011}"]
 
@@ -12,4 +13,10 @@ pub fn shown(typed: Str, style: Str = "", cap: Cap? = none) -> Text {
 
 pub fn shown_or_refused(typed: Str) -> Text {
   shown(typed) catch _ { "refused" }
+}
+
+// Every unit as the last of a compound one, in each place that it can be.
+pub fn every_last_unit() -> List<Text> {
+  places = [("", ""), ("J*", ""), ("/", ""), ("1/", ""), ("J/", ""), ("J/s/", ""), ("J/(s*", ")")]
+  places.flat_map(((before, after)) => Base.all.map(base => "{before}{base.symbol}{after}"))
 }

@@ -193,18 +193,6 @@ test "a dash after a unit is read if it's a power, has a unit after it, or is se
   expect shown("25.4 - 0.1 mm") == "25.4–0.1 mm"
 }
 
-test "a stray space between a prefix and a unit's name is refused" {
-  typed = each("1500 m Joules", "5 m Watts", "2 T hertz", "35 m seconds", "5 N m seconds")
-  expect shown_or_refused(typed) == "refused"
-}
-
-test "a unit's name is read after anything that can't be a stray prefix" {
-  expect shown("1500 millijoules") == "1.500 J"
-  expect shown("5 N metres") == "5 N·m"
-  expect shown("1.4 W/(m kelvin)") == "1.4 W/(m·K)"
-  expect shown("1500 m*Joules") == "1.500 km·J"
-}
-
 test "what can't be told from a range, or from amperes, is read as one" {
   expect shown("10-19 cm2") == "10–19 cm²"
   expect shown("25.4 - 0.1 mm") == "25.4–0.1 mm"

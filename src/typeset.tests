@@ -1,5 +1,5 @@
 import random
-import ./helpers { dashes, shown, shown_or_refused }
+import ./helpers { dashes, every_last_unit, shown, shown_or_refused }
 import ./problem { Problem }
 import ./unit { Base }
 
@@ -7,10 +7,6 @@ test "nothing may be left over" {
   expect typeset("1.2.3 J") fails Problem.unexpected(".")
   expect typeset("5 mJ, typical") fails Problem.unexpected(",")
   expect typeset("5 fs pulses") fails Problem.unknown_unit("pulses")
-}
-
-test "an abbreviation after a unit isn't multiplied into it" {
-  expect shown_or_refused(each("50 nm PV", "35 fs TL", "80 MHz ML", "2 mm ET")) == "refused"
 }
 
 test "a range can be typed in many ways" {
@@ -37,27 +33,6 @@ test "a range that's wrong or could mean two things is refused" {
   expect typeset("5 to") fails :no_number
   expect typeset("(1-2 ns") fails :unclosed_bracket
   expect typeset("(1-2 ns) s") fails :unit_in_brackets
-}
-
-test "what may be a unit's power isn't taken for the end of a range" {
-  typed = each("500 mJ/cm-2", "9.8 m/s-2", "1.4 W/(m K)-1", "3000 cm-1.")
-  expect shown_or_refused(typed) == "refused"
-}
-
-// Every unit as the last of a compound one, in each place that it can be.
-fn every_last_unit() -> List<Text> {
-  places = [("", ""), ("J*", ""), ("/", ""), ("1/", ""), ("J/", ""), ("J/s/", ""), ("J/(s*", ")")]
-  places.flat_map(((before, after)) => Base.all.map(base => "{before}{base.symbol}{after}"))
-}
-
-test "a hyphen and one digit that end a mark are a power above a slash, or else refused" {
-  (dash, digit, stop) = (each(dashes), each(0..=9), each("", "."))
-  for last in every_last_unit() {
-    typed = "5 {last}{dash}{digit}{stop}"
-    is_power = not last.contains("/") and digit > 0 and stop == ""
-    expect (typed, shown_or_refused(typed))
-      == (typed, if is_power { shown("5 {last}^-{digit}") } else { "refused" })
-  }
 }
 
 test "a dash that touches a unit and isn't its power makes a range only if a unit follows" {
@@ -186,14 +161,6 @@ test "a level in one unit is read, and so is a loss in two" {
   expect typeset("-140 dBc/Hz to -110 dBm/kHz") fails :different_units
 }
 
-test "a ratio or a degree that's followed by a space and a unit is refused" {
-  ratio = each("100 +- 2% mJ", "80 +- 10 ppm MHz", "75 ± 2 percent W")
-  expect typeset(ratio) fails :unit_after_ratio
-
-  degree = each("300 deg K", "300 degrees Kelvin", "300 ° K", "1.4 W/(m deg K)", "10 pm/deg K")
-  expect typeset(degree) fails :unit_after_degree
-}
-
 test "a tolerance isn't multiplied into a unit with a negative power" {
   expect typeset(each("100 +- 2% cm-1", "10 +- 2 ppm K-1")) fails :unit_after_ratio
 }
@@ -237,24 +204,6 @@ test "after ±, a space still multiplies unless the unit starts with a ratio" {
   }
 
   expect shown(each("10 ± 2 ppm / K", "10 ± 2 ppm /K")) == "(10 ± 2) ppm/K"
-}
-
-test "a ratio or a degree that can mean only one thing is read" {
-  expect shown("100 mJ +- 2%") == "(100 ± 2) mJ"
-  expect shown("25 deg C") == "25 °C"
-  expect shown("100 cm-1 +- 2%") == "(100 ± 2) cm⁻¹"
-  expect shown("10 ppm K-1") == "10 ppm/K"
-  expect shown(each("10 +- 2 ppm/K", "(10 +- 2) ppm K-1")) == "(10 ± 2) ppm/K"
-  expect shown("5 deg s-1") == "5°/s"
-  expect shown("0.5 %/K") == "0.5 %/K"
-  expect shown("20 ppm*m") == "20 ppm·m"
-  expect shown("1.5 mm mrad") == "1.5 mm·mrad"
-}
-
-test "a digit right after a unit is its power, even where that's unlikely" {
-  expect shown("3V3") == "3 V³"
-  expect shown("0 V-5") == "0 V⁻⁵"
-  expect shown("5 deg2 s") == "5°²·s"
 }
 
 const fragments = [

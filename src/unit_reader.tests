@@ -1,4 +1,6 @@
+import ./helpers { dashes, every_last_unit, shown, shown_or_refused }
 import ./spelling
+import ./typeset { typeset }
 import ./unit { Base, Prefix }
 
 // Returns each factor with its power, and then a bar and any text that's left.
@@ -69,19 +71,49 @@ test "a unit that's wrong or could mean two things is refused" {
   expect read("m s-1") == "m:1 s:-1"
 }
 
-test "of the flags that fit a space between two units, the earliest in the list wins" {
-  expect read("% min") fails :unit_after_ratio
-  expect read("deg PV") fails :unit_after_degree
-  expect read("m in") fails Problem.doubtful_product("in")
-  expect read("dB m") fails Problem.doubtful_product("dB")
-  expect read("m Ohms") fails Problem.doubtful_product("m")
-  expect read("m Joules") fails Problem.stray_prefix("m", "J")
+// A unit's power
+
+test "a digit right after a unit is its power, even where that's unlikely" {
+  expect shown("3V3") == "3 V³"
+  expect shown("0 V-5") == "0 V⁻⁵"
+  expect shown("5 deg2 s") == "5°²·s"
 }
 
-test "a typed power of 1 joins a unit on to a ratio or a degree, but not to a stray prefix" {
-  expect read("%^1 W") == "%:1 W:1"
-  expect read("m^1 W") fails Problem.doubtful_product("m")
-  expect read("m^1 Watts") fails Problem.stray_prefix("m", "W")
+test "what may be a unit's power isn't taken for the end of a range" {
+  typed = each("500 mJ/cm-2", "9.8 m/s-2", "1.4 W/(m K)-1", "3000 cm-1.")
+  expect shown_or_refused(typed) == "refused"
+}
+
+test "a hyphen and one digit that end a mark are a power above a slash, or else refused" {
+  (dash, digit, stop) = (each(dashes), each(0..=9), each("", "."))
+  for last in every_last_unit() {
+    typed = "5 {last}{dash}{digit}{stop}"
+    is_power = not last.contains("/") and digit > 0 and stop == ""
+    expect (typed, shown_or_refused(typed))
+      == (typed, if is_power { shown("5 {last}^-{digit}") } else { "refused" })
+  }
+}
+
+// A space after a ratio or a degree
+
+test "a ratio or a degree that's followed by a space and a unit is refused" {
+  ratio = each("100 +- 2% mJ", "80 +- 10 ppm MHz", "75 ± 2 percent W")
+  expect typeset(ratio) fails :unit_after_ratio
+
+  degree = each("300 deg K", "300 degrees Kelvin", "300 ° K", "1.4 W/(m deg K)", "10 pm/deg K")
+  expect typeset(degree) fails :unit_after_degree
+}
+
+test "a ratio or a degree that can mean only one thing is read" {
+  expect shown("100 mJ +- 2%") == "(100 ± 2) mJ"
+  expect shown("25 deg C") == "25 °C"
+  expect shown("100 cm-1 +- 2%") == "(100 ± 2) cm⁻¹"
+  expect shown("10 ppm K-1") == "10 ppm/K"
+  expect shown(each("10 +- 2 ppm/K", "(10 +- 2) ppm K-1")) == "(10 ± 2) ppm/K"
+  expect shown("5 deg s-1") == "5°/s"
+  expect shown("0.5 %/K") == "0.5 %/K"
+  expect shown("20 ppm*m") == "20 ppm·m"
+  expect shown("1.5 mm mrad") == "1.5 mm·mrad"
 }
 
 const ratios_and_degrees = [
@@ -116,6 +148,12 @@ test "after any other unit, or after a power, a space multiplies" {
   }
 }
 
+// An English word after a unit
+
+test "an abbreviation after a unit isn't multiplied into it" {
+  expect shown_or_refused(each("50 nm PV", "35 fs TL", "80 MHz ML", "2 mm ET")) == "refused"
+}
+
 const capitals = "ABCDEFGHIJKLMNOPQRSTUVWXYZ"
 
 // Whether the house style could print this word as a unit.
@@ -137,6 +175,20 @@ test "a space multiplies by a word in capitals only if the house style has that 
       }
     }
   }
+}
+
+// A stray space after a prefix
+
+test "a stray space between a prefix and a unit's name is refused" {
+  typed = each("1500 m Joules", "5 m Watts", "2 T hertz", "35 m seconds", "5 N m seconds")
+  expect shown_or_refused(typed) == "refused"
+}
+
+test "a unit's name is read after anything that can't be a stray prefix" {
+  expect shown("1500 millijoules") == "1.500 J"
+  expect shown("5 N metres") == "5 N·m"
+  expect shown("1.4 W/(m kelvin)") == "1.4 W/(m·K)"
+  expect shown("1500 m*Joules") == "1.500 km·J"
 }
 
 // The names that a unit which takes prefixes goes by.
@@ -173,4 +225,21 @@ test "a space multiplies by a unit's name wherever what's before it can't be its
       expect read("{first} {name}") == read("{first}*{name}")
     }
   }
+}
+
+// Which flag wins
+
+test "of the flags that fit a space between two units, the earliest in the list wins" {
+  expect read("% min") fails :unit_after_ratio
+  expect read("deg PV") fails :unit_after_degree
+  expect read("m in") fails Problem.doubtful_product("in")
+  expect read("dB m") fails Problem.doubtful_product("dB")
+  expect read("m Ohms") fails Problem.doubtful_product("m")
+  expect read("m Joules") fails Problem.stray_prefix("m", "J")
+}
+
+test "a typed power of 1 joins a unit on to a ratio or a degree, but not to a stray prefix" {
+  expect read("%^1 W") == "%:1 W:1"
+  expect read("m^1 W") fails Problem.doubtful_product("m")
+  expect read("m^1 Watts") fails Problem.stray_prefix("m", "W")
 }
