@@ -20,3 +20,18 @@ pub fn every_last_unit() -> List<Text> {
   places = [("", ""), ("J*", ""), ("/", ""), ("1/", ""), ("J/", ""), ("J/s/", ""), ("J/(s*", ")")]
   places.flat_map(((before, after)) => Base.all.map(base => "{before}{base.symbol}{after}"))
 }
+
+// Every way to give two ends their units, brackets and an arrow.
+pub fn marks_of(first: Str, sign: Str, second: Str) -> List<Text> {
+  ends = "{first}{sign}{second}"
+  marks: List<Text> = [
+    ends,
+    "{ends} mm",
+    "({ends}) mm",
+    "({ends})e3 mm",
+    "{first} J/mm{sign}{second}",
+    "{first} J/mm{sign}{second} J/um",
+  ]
+
+  marks + ["{ends} mm -> um", "({ends}) mm→um", "{first} J/mm{sign}{second} -> J/m"]
+}

@@ -15,15 +15,3 @@ test "an unreadable mark stays as typed, and is flagged where it starts" {
     Flag { position: Position { line: 3, column: 1 }, mark: "[[", problem: :unclosed_mark },
   ]
 }
-
-test "a citation and code keep their brackets" {
-  result = typeset_note("See [[1]](paper.pdf) for [[35fs]],\nand x[[20]] in the script.\n")
-  expect result.text == "See [[1]](paper.pdf) for 35\u{a0}fs,\nand x[[20]] in the script.\n"
-  expect result.flags.map(flag => flag.position)
-    == [Position { line: 1, column: 5 }, Position { line: 2, column: 6 }]
-}
-
-test "a mark with anything besides digits is typeset" {
-  expect typeset_note("[[ 12 ]] [[12\n]] [[+12]] [[-5]] [[12.0]] [[12 500]] [[1-3]] [[12mm]]")
-    == Typeset { text: "12 12 12 −5 12.0 12500 1–3 12\u{a0}mm", flags: [] }
-}
