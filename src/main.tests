@@ -26,163 +26,64 @@ test "flags go to standard error, and the whole note is still printed" with scen
   })
 }
 
-test "a doubtful power of ten stays as typed, and its flag says where it is" with scenarios {
-  with_tool(() => {
-    advice = "if the power of ten is for both numbers, put them in brackets"
-    expect run_command("", input: "Focus to [[2-3e14 W/cm2]].\n") == CommandResult {
-      exit_code: 1,
-      stdout: "Focus to [[2-3e14 W/cm2]].\n",
-      stderr: "<stdin>:1:10: [[2-3e14 W/cm2]]: {advice}\n",
-    }
+// Marks, and the message of the flag that they get.
+const flag_messages: List<(List<Text>, Text)> = [
+  ([""], "expected a number"),
+  (["007"], "digits alone may be a citation or code, so type a whole number without a mark"),
+  (
+    ["2-3e14 W/cm2", "1.5 +- 0.2e3 W"],
+    "if the power of ten is for both numbers, put them in brackets",
+  ),
+  (
+    ["1.5e-3 +- 0.2 J"],
+    "type a shared power of ten as (1.5 +- 0.2)e-3, or give both a unit or both a power",
+  ),
+  (
+    ["10^14-15 W/cm2", "10^14 Hz-15"],
+    `give each end its power of ten, as in 10^14-10^15, or join them with "to"`,
+  ),
+  (["10−6 mbar"], "type a power of ten as 10^-6, or a range as 10 to 6"),
+  (
+    ["400--700 nm", "400 -- 700 nm"],
+    `type a range with one dash or "to", as in 400-700 nm or -20 to -10 degC`,
+  ),
+  (
+    ["1500 cm-\n1"],
+    `type a range with "to", a tolerance with +- or a power as in cm^-1, `
+      + "and keep a fractional power outside the mark",
+  ),
+  (
+    ["1.45 +- 2%"],
+    "type a share as a number, as in 1.45 +- 0.03, or use brackets, as in (1 +- 2) %",
+  ),
+  (["100 +- 2% mJ"], "type a tolerance last, as in 100 mJ +- 2%, or a product with a *"),
+  (["300 deg K"], "type a temperature as 300 K or 25 degC, or a product with a *"),
+  (["5 m W"], `if "m" is a unit of its own here, join it on with a *`),
+  (["1500 m Joules"], `type mJ, or m*J if "m" is a unit of its own here`),
+  (["2 T*Hz -> T hertz"], `type THz, or T*Hz if "T" is a unit of its own here`),
+  (
+    ["-140 dBc/Hz to -110 dBc/kHz", "-30 dBm/nm +- 1 dBm/pm"],
+    "a level in decibels doesn't scale with its prefixes, so give both numbers the same ones",
+  ),
+  (["800 nm -> THz"], "the two units differ by more than their prefixes"),
+  (["1.5 -> nm"], "the quantity before the arrow has no unit"),
+  (["800 nm ->"], "expected one unit after the arrow, and nothing else"),
+  (["-140 dBc/Hz -> dBc/kHz"], "a level in decibels can't change its prefixes"),
+]
 
-    write_file("note.txt", "Pulses of [[1500 fs]]\nat [[1.5 +- 0.2e3 W]].\n")
-    expect run_command("note.txt") == CommandResult {
-      exit_code: 1,
-      stdout: "Pulses of 1.500\u{a0}ps\nat [[1.5 +- 0.2e3 W]].\n",
-      stderr: "note.txt:2:4: [[1.5 +- 0.2e3 W]]: {advice}\n",
-    }
-  })
-}
-
-test "the flag for a power of ten on the value alone says how to retype it" with scenarios {
+test "a flag says where its mark is, and what's wrong or how to retype it" with scenarios {
   with_tool(() => {
-    write_file("note.txt", "Pulses of [[1500 fs]]\nat [[1.5e-3 +- 0.2 J]].\n")
-    expect run_command("note.txt") == CommandResult {
-      exit_code: 1,
-      stdout: "Pulses of 1.500\u{a0}ps\nat [[1.5e-3 +- 0.2 J]].\n",
-      stderr: "note.txt:2:4: [[1.5e-3 +- 0.2 J]]: "
-        + "type a shared power of ten as (1.5 +- 0.2)e-3, or give both a unit or both a power\n",
-    }
-  })
-}
-
-test "the flag for a percentage on a pure number says how to retype it" with scenarios {
-  with_tool(() => {
-    note = "An index of [[1.45 +- 2%]].\n"
-    expect run_command("", input: note) == CommandResult {
-      exit_code: 1,
-      stdout: note,
-      stderr: "<stdin>:1:13: [[1.45 +- 2%]]: "
-        + "type a share as a number, as in 1.45 +- 0.03, or use brackets, as in (1 +- 2) %\n",
-    }
-  })
-}
-
-test "the flag for a unit after a ratio or a degree says how to retype it" with scenarios {
-  with_tool(() => {
-    note = "[[100 +- 2% mJ]]\nat [[300 deg K]]\n"
-    expect run_command("", input: note) == CommandResult {
-      exit_code: 1,
-      stdout: note,
-      stderr: "<stdin>:1:1: [[100 +- 2% mJ]]: "
-        + "type a tolerance last, as in 100 mJ +- 2%, or a product with a *\n"
-        + "<stdin>:2:4: [[300 deg K]]: "
-        + "type a temperature as 300 K or 25 degC, or a product with a *\n",
-    }
-  })
-}
-
-test "a mark of digits alone has a flag of its own, which an empty mark doesn't get"
-    with scenarios {
-  with_tool(() => {
-    note = "x[[007]] [[]]\n"
-    expect run_command("", input: note) == CommandResult {
-      exit_code: 1,
-      stdout: note,
-      stderr: "<stdin>:1:2: [[007]]: "
-        + "digits alone may be a citation or code, so type a whole number without a mark\n"
-        + "<stdin>:1:10: [[]]: expected a number\n",
-    }
-  })
-}
-
-test "the flag for an arrow says why its unit can't be used" with scenarios {
-  with_tool(() => {
-    note = "[[800 nm -> THz]]\n[[1.5 -> nm]]\n[[800 nm ->]]\n[[-140 dBc/Hz -> dBc/kHz]]\n"
-    expect run_command("", input: note + "[[1.064 um -> nm]]") == CommandResult {
-      exit_code: 1,
-      stdout: note + "1064\u{a0}nm",
-      stderr: "<stdin>:1:1: [[800 nm -> THz]]: the two units differ by more than their prefixes\n"
-        + "<stdin>:2:1: [[1.5 -> nm]]: the quantity before the arrow has no unit\n"
-        + "<stdin>:3:1: [[800 nm ->]]: expected one unit after the arrow, and nothing else\n"
-        + "<stdin>:4:1: [[-140 dBc/Hz -> dBc/kHz]]: "
-        + "a level in decibels can't change its prefixes\n",
-    }
-  })
-}
-
-test "the flag for a level with two prefixes says why" with scenarios {
-  with_tool(() => {
-    note = "[[-140 dBc/Hz to -110 dBc/kHz]]\n[[-30 dBm/nm +- 1 dBm/pm]]\n"
-    why = "a level in decibels doesn't scale with its prefixes, so give both numbers the same ones"
-    expect run_command("", input: note) == CommandResult {
-      exit_code: 1,
-      stdout: note,
-      stderr: "<stdin>:1:1: [[-140 dBc/Hz to -110 dBc/kHz]]: {why}\n"
-        + "<stdin>:2:1: [[-30 dBm/nm +- 1 dBm/pm]]: {why}\n",
-    }
-  })
-}
-
-test "the flag for two dashes says how to retype the range" with scenarios {
-  with_tool(() => {
-    note = "[[400--700 nm]]\n[[400 -- 700 nm]]\n"
-    advice = "type a range with one dash or \"to\", as in 400-700 nm or -20 to -10 degC"
-    expect run_command("", input: note) == CommandResult {
-      exit_code: 1,
-      stdout: note,
-      stderr: "<stdin>:1:1: [[400--700 nm]]: {advice}\n<stdin>:2:1: [[400 -- 700 nm]]: {advice}\n",
-    }
-  })
-}
-
-test "a grating is flagged even under a style that chooses g/mm" with scenarios {
-  with_tool(() => {
-    write_file("house.txt", "g/mm\n")
-    expect run_command("--style house.txt", input: "[[1200 g/mm]] [[1.2 kg/m]] [[1200 mm-1]]")
-      == CommandResult {
-        exit_code: 1,
-        stdout: "[[1200 g/mm]] 1.2\u{a0}g/mm 1200\u{a0}mm⁻¹",
-        stderr: "<stdin>:1:1: [[1200 g/mm]]: "
-          + "type a grating as 1200 mm-1, or a mass or volume as 1200 kg/m or 1200 kL/m\n",
-      }
-  })
-}
-
-test "the flag for a power of ten that looks like a range says how to retype it" with scenarios {
-  with_tool(() => {
-    note = "[[10^14-15 W/cm2]]\n[[10−6 mbar]]\n"
-    expect run_command("", input: note) == CommandResult {
-      exit_code: 1,
-      stdout: note,
-      stderr: "<stdin>:1:1: [[10^14-15 W/cm2]]: "
-        + "give each end its power of ten, as in 10^14-10^15, or join them with \"to\"\n"
-        + "<stdin>:2:1: [[10−6 mbar]]: type a power of ten as 10^-6, or a range as 10 to 6\n",
-    }
-  })
-}
-
-test "the flag for a dash right after a unit says how to retype it" with scenarios {
-  with_tool(() => {
-    note = "[[1500 cm-\n1]]\n"
-    expect run_command("", input: note) == CommandResult {
-      exit_code: 1,
-      stdout: note,
-      stderr: "<stdin>:1:1: [[1500 cm- 1]]: "
-        + "type a range with \"to\", a tolerance with +- or a power as in cm^-1, "
-        + "and keep a fractional power outside the mark\n",
-    }
-  })
-}
-
-test "the flag for a stray prefix before a unit's name says how to retype it" with scenarios {
-  with_tool(() => {
-    note = "[[1500 m Joules]]\n[[2 T*Hz -> T hertz]]\n"
-    expect run_command("", input: note) == CommandResult {
-      exit_code: 1,
-      stdout: note,
-      stderr: "<stdin>:1:1: [[1500 m Joules]]: type mJ, or m*J if \"m\" is a unit of its own here\n"
-        + "<stdin>:2:1: [[2 T*Hz -> T hertz]]: type THz, or T*Hz if \"T\" is a unit of its own here\n",
+    (marks, message) = each(flag_messages)
+    (arguments, name) = each(("", "<stdin>"), ("note.txt", "note.txt"))
+    for typed in marks {
+      note = "Pulses of [[1500 fs]]\nat [[{typed}]] and [[1.064 um -> nm]].\n"
+      write_file("note.txt", note)
+      expect run_command(arguments, input: if arguments == "" { note } else { "" })
+        == CommandResult {
+          exit_code: 1,
+          stdout: "Pulses of 1.500\u{a0}ps\nat [[{typed}]] and 1064\u{a0}nm.\n",
+          stderr: "{name}:2:4: [[{typed.replace("\n", " ")}]]: {message}\n",
+        }
     }
   })
 }
@@ -197,6 +98,14 @@ test "a note with doubtful marks of several kinds, under a style and a cap" with
     expect run.stderr.lines().map(line => copy line.cut(' ').0)
       == ["<stdin>:1:1:", "<stdin>:2:1:", "<stdin>:3:1:"]
     expect run.stdout.replace("\u{a0}", " ") == flagged + "1.23 g/mm\n(1064.23 ± 0.12) nm\n"
+  })
+}
+
+test "two flags on one line each have their own column" with scenarios {
+  with_tool(() => {
+    run = run_command("", input: "x[[007]] [[]]\n")
+    expect (run.exit_code, run.stdout) == (1, "x[[007]] [[]]\n")
+    expect run.stderr.lines().map(line => copy line.cut(' ').0) == ["<stdin>:1:2:", "<stdin>:1:10:"]
   })
 }
 
@@ -260,6 +169,19 @@ test "a mark is still flagged under a style" with scenarios {
         exit_code: 1,
         stdout: "3000\u{a0}nm\n[[1,064 nm]]",
         stderr: "<stdin>:2:1: [[1,064 nm]]: a comma could be a decimal point or a thousands separator\n",
+      }
+  })
+}
+
+test "a grating is flagged even under a style that chooses g/mm" with scenarios {
+  with_tool(() => {
+    write_file("house.txt", "g/mm\n")
+    expect run_command("--style house.txt", input: "[[1200 g/mm]] [[1.2 kg/m]] [[1200 mm-1]]")
+      == CommandResult {
+        exit_code: 1,
+        stdout: "[[1200 g/mm]] 1.2\u{a0}g/mm 1200\u{a0}mm⁻¹",
+        stderr: "<stdin>:1:1: [[1200 g/mm]]: "
+          + "type a grating as 1200 mm-1, or a mass or volume as 1200 kg/m or 1200 kL/m\n",
       }
   })
 }
