@@ -273,6 +273,7 @@ test "a grating's grooves or lines aren't taken for grams or litres" {
     "300-1200 g/mm",
     "1200 +- 5 g/mm",
     "1200 g/mm -> kg/m",
+    "500 mg/mm to 2 g/mm",
   )
   expect shown_or_refused(typed) == "refused"
 }

@@ -186,7 +186,7 @@ test "a grating is flagged even under a style that chooses g/mm" with scenarios 
   })
 }
 
-test "a style's bad limits are reported with their line and the reason" with scenarios {
+test "a style's bad line is reported with its number and the reason" with scenarios {
   with_tool(() => {
     (style, report) = each(
       (
@@ -194,6 +194,7 @@ test "a style's bad limits are reported with their line and the reason" with sce
         "4: the first limit has to be smaller than the second",
       ),
       ("200-3000 nm\n1e12-1e22 W/cm2\n", "2: a limit can't have a sign or a power of ten"),
+      ("200-3000 nm\nm joules\n", `2: type mJ, or m*J if "m" is a unit of its own here`),
       ("200 nm", "1: expected one unit, or two limits and then one unit, as in 200-3000 nm"),
     )
 

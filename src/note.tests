@@ -15,3 +15,12 @@ test "an unreadable mark stays as typed, and is flagged where it starts" {
     Flag { position: Position { line: 3, column: 1 }, mark: "[[", problem: :unclosed_mark },
   ]
 }
+
+test "an escaped mark, a third bracket, a wrapped mark and one that's never closed" {
+  result =
+    typeset_note("\\[[1500 fs]] and [[[1500 fs]]] and [[1500\r\nfs]].\r\n[[2 W] then [[2000 W]]")
+  expect result.text.replace("\u{a0}", " ")
+    == "\\[[1500 fs]] and [1.500 ps] and 1.500 ps.\r\n[[2 W] then 2.000 kW"
+  expect result.flags
+    == [Flag { position: Position { line: 3, column: 1 }, mark: "[[", problem: :unclosed_mark }]
+}

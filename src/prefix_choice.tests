@@ -6,6 +6,7 @@ test "the prefix puts the number between 1 and 999" {
   expect shown("0.250 mJ") == "250 µJ"
   expect shown("999 W") == "999 W"
   expect shown("1000 W") == "1.000 kW"
+  expect shown("12 500 W") == "12.500 kW"
   expect shown("-0.0120 V") == "−12.0 mV"
 }
 
@@ -53,7 +54,7 @@ test "zero keeps its last place" {
 }
 
 test "both ends of a range share one unit, and keep their digits" {
-  expect shown("500 fs to 2 ps") == "0.500–2 ps"
+  expect shown(each("500 fs to 2 ps", "500 fs…2 ps")) == "0.500–2 ps"
   expect shown("0.800 um to 1100 nm") == "800–1100 nm"
   expect shown("1 kHz-80 MHz") == "0.001–80 MHz"
   expect shown("500000 um2 to 2.0 mm2") == "0.500000–2.0 mm²"

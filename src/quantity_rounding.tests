@@ -1,5 +1,13 @@
 import ./helpers { shown }
 
+test "with no cap, a value is rounded only to match its uncertainty" {
+  expect shown("2.675 +- 0.01 W") == "(2.68 ± 0.01) W"
+  expect shown("2.665 +- 0.01 W") == "(2.66 ± 0.01) W"
+  expect shown("1.2349 +- 0.0996 W") == "(1.23 ± 0.10) W"
+}
+
+// The cap that --digits sets
+
 test "a value with more digits than the cap is rounded to it" {
   expect shown("0.123456789 J/cm2", cap: 3) == "123 mJ/cm²"
   expect shown("-12.3456 degC", cap: 3) == "−12.3 °C"

@@ -7,6 +7,8 @@ test "spaces, blank lines, comments, Windows line ends and a byte-order mark are
   expect read(each("", "\u{feff}", "\u{feff}# nm")) == []
 }
 
+test "a bare carriage return doesn't end a line" { expect read("# Lengths\rnm\r") == [] }
+
 test "a unit is typed in any way that a mark allows" {
   expect read(each("1/cm", "/cm", "cm⁻¹", "centimetres^-1")) == read("cm-1")
 }

@@ -1,5 +1,5 @@
 import random
-import ./helpers { shown }
+import ./helpers { shown, shown_or_refused }
 
 const fragments = [
   "0", "1", "5", "99", "250", ".", "e", "-", " ", " ", "±", " to ", "(", ")", "x10^", "^", "²", "⁻",
@@ -38,8 +38,22 @@ fn has_power_past_999(written: Str) -> Bool {
     .any(run => run.size > 3)
 }
 
+// The known limits, which README.md lists
+
 test "what can't be told from a range, or from amperes, is read as one" {
   expect shown("10-19 cm2") == "10–19 cm²"
   expect shown("25.4 - 0.1 mm") == "25.4–0.1 mm"
   expect shown("6328 A") == "6.328 kA"
+}
+
+test "some marks that were likely meant another way are read" {
+  expect shown("4.7 K Ohm") == "4.7 K·Ω"
+  expect shown("5 J/cm^-2") == "5 J·cm²"
+  expect shown("60 dB uV -> dB mV") == "0.060 dB·mV"
+}
+
+test "some marks that can mean only one thing are flagged" {
+  expect shown_or_refused(each("200 nm-2 500 nm", "1.4 W m-1 deg C-1")) == "refused"
+  wrap = each("\r\n", "\n  ")
+  expect shown_or_refused(each("12{wrap}500 W", "3000{wrap}1/cm")) == "refused"
 }

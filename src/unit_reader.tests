@@ -56,6 +56,7 @@ test "the middle of a range is left" {
 
 test "a unit that's wrong or could mean two things is refused" {
   expect read("furlong") fails Problem.unknown_unit("furlong")
+  expect typeset("1200 C") fails Problem.unknown_unit("C")
   expect read(each("W/", "W*", "W/2")) fails :no_unit
   expect read(each("m^0", "m^10", "m^", "Hz^0.5", "Hz^(1/2)")) fails :bad_power
   expect read(each("W/m-2", "W/(m K)-1", "cm-1.")) fails :doubtful_hyphen

@@ -4,6 +4,7 @@ import ./typeset { typeset }
 test "a quantity stays on one line, and a degree of angle has no space" {
   expect typeset("5e3 dB") == "5\u{a0}×\u{a0}10³\u{a0}dB"
   expect shown("45 deg") == "45°"
+  expect shown("45°-90°") == "45–90°"
   expect shown("25degC") == "25 °C"
 }
 
@@ -21,4 +22,6 @@ test "a value and its uncertainty share any power of ten" {
   expect shown("-1.5e-9 ± 2e-10") == "(−1.5 ± 0.2) × 10⁻⁹"
 }
 
-test "a pure number needs no brackets" { expect shown("1.3 +- 0.05") == "1.30 ± 0.05" }
+test "a pure number needs no brackets" {
+  expect shown(each("1.3 +- 0.05", `1.3 \pm 0.05`)) == "1.30 ± 0.05"
+}
