@@ -2,6 +2,7 @@
 """Gives the built program random quantities, and checks what it prints in exact fractions.
 
 This is written from the rules in NOTES.md and README.md, and shares nothing with the program.
+Each mark is drawn with its answer, as a Readable or a Flagged. main() at the end lists the steps.
 """
 import os
 import random
@@ -9,6 +10,7 @@ import re
 import subprocess
 import tempfile
 from collections import namedtuple
+from dataclasses import dataclass, replace
 from decimal import ROUND_HALF_EVEN, Context, Decimal, getcontext
 from fractions import Fraction
 
@@ -46,7 +48,7 @@ RANGE_SIGNS = [" to ", "-", " – ", " .. "]
 DASHES = ["-", " – "]
 PLUS_MINUS_SIGNS = [" +/- ", "+-", " ± ", r" \pm "]
 RATIOS = {"%": -2, " %": -2, " percent": -2, "ppm": -6, " ppm": -6, " ppb": -9}
-DOUBTFUL = "if the power of ten is for both numbers, put them in brackets"
+POWER_ON_SECOND = "if the power of ten is for both numbers, put them in brackets"
 POWER_ON_VALUE = "type a shared power of ten as (1.5 +- 0.2)e-3, or give both a unit or both a power"
 TWO_DASHES = 'type a range with one dash or "to", as in 400-700 nm or -20 to -10 degC'
 DASH_AFTER_POWER = 'give each end its power of ten, as in 10^14-10^15, or join them with "to"'
@@ -65,13 +67,43 @@ POWER = r"(?: × 10(-?\d+))?"
 # A factor is a prefix, a base and a power. The scale is the power of ten that the prefixes come to.
 Unit = namedtuple("Unit", "text factors scale")
 
+# A number as it's typed, what it's worth, and which of the three forms it has.
+Number = namedtuple("Number", "text value form")
+NO_POWER, BARE_POWER, SCIENTIFIC = "1500", "10^3", "1.5e3"
+
+# A style's line as it's typed, its two limits or None, and its unit.
+StyleLine = namedtuple("StyleLine", "text limits unit")
+
+SINGLE, RANGE, UNCERTAIN = "single", "range", "uncertain"
+
+
+@dataclass(frozen=True)
+class Readable:
+    """A mark that has to be read. Its numbers are what they're worth with no prefixes."""
+
+    typed: str
+    kind: str
+    unit: Unit
+    numbers: list
+    chosen: Unit = None  # The unit that an arrow or a style chooses.
+
+
+@dataclass(frozen=True)
+class Flagged:
+    """A mark that has to stay as typed, and how its flag's message ends."""
+
+    typed: str
+    message: str
+
+
+# Typing the parts of a mark
+
 
 def type_number(is_uncertainty=False):
-    """Returns a number as typed, its value, and its form."""
     sign = "" if is_uncertainty else rng.choice(["", "", "-"])
     power = rng.randint(-12, 12)
     if rng.random() < 0.05:
-        return f"{sign}10{type_raised(power)}", Decimal(f"{sign}1e{power}"), "bare power"
+        return Number(f"{sign}10{type_raised(power)}", Decimal(f"{sign}1e{power}"), BARE_POWER)
 
     digits = type_digits()
     if is_uncertainty and int(digits) == 0:
@@ -79,9 +111,9 @@ def type_number(is_uncertainty=False):
     point = rng.randint(0, len(digits))
     number = f"{sign}{digits[:point]}.{digits[point:]}".rstrip(".")
     if rng.random() < 0.7:
-        return number, Decimal(number), "plain"
+        return Number(number, Decimal(number), NO_POWER)
 
-    return number + type_power(power), Decimal(number).scaleb(power), "digits and power"
+    return Number(number + type_power(power), Decimal(number).scaleb(power), SCIENTIFIC)
 
 
 def type_digits():
@@ -107,12 +139,19 @@ def unit_of(text, factors):
     return Unit(text, factors, sum(PREFIXES[prefix] * power for prefix, _, power in factors))
 
 
+def shape_of(unit):
+    return [(base, power) for _, base, power in unit.factors]
+
+
 def type_unit(shape):
     factors = []
     for base, power in shape:
         prefix = rng.choice(COMMON_PREFIXES if rng.random() < 0.9 else list(PREFIXES))
         factors.append((prefix if base in SPANS else "", base, power))
     return unit_of("*".join(f"{prefix}{base}^{power}" for prefix, base, power in factors), factors)
+
+
+# Checking what's printed
 
 
 def printed_unit(text, typed_unit):
@@ -174,15 +213,16 @@ def best_unit(typed_unit, numbers):
     )
 
 
-def check_prefix(unit, power, typed_unit, deciding_numbers, chosen):
-    best = chosen or best_unit(typed_unit, deciding_numbers)
+def check_prefix(unit, power, case, deciding_numbers):
+    best = case.chosen or best_unit(case.unit, deciding_numbers)
     assert unit.factors == best.factors, f"expected {best.factors}"
     assert (power is None) == can_be_plain(deciding_numbers, best)
 
 
-def check_single(line, typed_unit, value, chosen=None):
+def check_single(line, case):
+    [value], chosen = case.numbers, case.chosen
     digits, power, unit = re.fullmatch(rf"{NUMBER}{POWER}(?: (\S+))?", line).groups()
-    unit = printed_unit(unit, typed_unit)
+    unit = printed_unit(unit, case.unit)
     printed = printed_number(digits, power, unit)
     assert_same(printed, value)
     if chosen and value == 0 and not can_be_plain([value], chosen):
@@ -190,10 +230,11 @@ def check_single(line, typed_unit, value, chosen=None):
         return
 
     assert place(printed) == place(value)
-    check_prefix(unit, power, typed_unit, [value], chosen)
+    check_prefix(unit, power, case, [value])
 
 
-def check_range(line, typed_unit, start, end, chosen=None):
+def check_range(line, case):
+    start, end = case.numbers
     if " to " in line:
         # The \3 is the first end's unit again.
         pattern = rf"{NUMBER}{POWER}( \S+|) to {NUMBER}{POWER}\3"
@@ -201,7 +242,7 @@ def check_range(line, typed_unit, start, end, chosen=None):
     else:
         low, high, unit = re.fullmatch(rf"{NUMBER}–{NUMBER}( \S+|)", line).groups()
         low_power = high_power = None
-    unit = printed_unit(unit, typed_unit)
+    unit = printed_unit(unit, case.unit)
     assert_same(printed_number(low, low_power, unit), start)
     assert_same(printed_number(high, high_power, unit), end)
 
@@ -211,9 +252,9 @@ def check_range(line, typed_unit, start, end, chosen=None):
         assert Decimal(this) != 0 or place(Decimal(this)) >= place(Decimal(other))
 
     # A zero has no say in the prefix, so with two of them no prefix is wrong.
-    if start != 0 or end != 0 or chosen:
+    if start != 0 or end != 0 or case.chosen:
         ends = [number for number in [start, end] if number != 0]
-        check_prefix(unit, power, typed_unit, ends, chosen)
+        check_prefix(unit, power, case, ends)
 
 
 def rounded(value, uncertainty):
@@ -221,114 +262,174 @@ def rounded(value, uncertainty):
     return value.quantize(uncertainty, ROUND_HALF_EVEN), uncertainty
 
 
-def check_uncertain(line, typed_unit, value, uncertainty, chosen=None):
+def check_uncertain(line, case):
     pattern = rf"\(?{NUMBER} ± {NUMBER}\)?{POWER}(?: (\S+))?"
     *numbers, power, unit = re.fullmatch(pattern, line).groups()
-    unit = printed_unit(unit, typed_unit)
+    unit = printed_unit(unit, case.unit)
     printed_value, printed_uncertainty = (printed_number(n, power, unit) for n in numbers)
     assert place(printed_value) == place(printed_uncertainty)
 
-    value, uncertainty = rounded(value, uncertainty)
+    value, uncertainty = rounded(*case.numbers)
     assert_same(printed_uncertainty, uncertainty)
     assert_same(printed_value, value)
-    check_prefix(unit, power, typed_unit, [max(abs(printed_value), printed_uncertainty)], chosen)
+    check_prefix(unit, power, case, [max(abs(printed_value), printed_uncertainty)])
 
 
-# Each of these returns a quantity as typed, its check and the facts for it. One that has to be
-# flagged has no check, and its facts are the flag's message.
+CHECKS = {SINGLE: check_single, RANGE: check_range, UNCERTAIN: check_uncertain}
+
+
+# Drawing marks. Each draw_ function returns a Readable or a Flagged.
+
+
 def draw_single(shape):
-    number, value, _ = type_number()
+    number = type_number()
     unit = type_unit(shape)
-    typed = f"{number} {unit.text}" if shape else number + rng.choice(["", " "])
+    typed = f"{number.text} {unit.text}" if shape else number.text + rng.choice(["", " "])
     if re.fullmatch("[0-9]+", typed):
-        return typed, None, ONLY_DIGITS
-    return typed, check_single, (unit, value.scaleb(unit.scale))
+        return Flagged(typed, ONLY_DIGITS)
+    return Readable(typed, SINGLE, unit, [number.value.scaleb(unit.scale)])
+
+
+@dataclass(frozen=True)
+class Pair:
+    """A range or an uncertainty as it's typed. A number that has no unit of its own has None."""
+
+    typed: str
+    kind: str
+    first: Number
+    sign: str
+    second: Number
+    first_unit: Unit = None
+    second_unit: Unit = None  # With brackets, it's the unit after them.
+    is_bracketed: bool = False
+    shared_power: int = 0
+
+
+def type_pair(shape):
+    kind = rng.choice([RANGE, UNCERTAIN])
+    first, second = type_number(), type_number(is_uncertainty=kind == UNCERTAIN)
+    sign = rng.choice(RANGE_SIGNS if kind == RANGE else PLUS_MINUS_SIGNS)
+    unit = type_unit(shape)
+    parts = kind, first, sign, second
+    if shape and rng.random() < 0.6:
+        first_unit = type_unit(shape)
+        typed = f"{first.text} {first_unit.text}{sign}{second.text} {unit.text}"
+        return Pair(typed, *parts, first_unit=first_unit, second_unit=unit)
+    if shape and kind == UNCERTAIN and rng.random() < 0.2:
+        return Pair(f"{first.text} {unit.text}{sign}{second.text}", *parts, first_unit=unit)
+
+    numbers = first.text + sign + second.text
+    if rng.random() < 0.6:
+        shared, power = type_shared_power()
+        typed = f"({numbers}){shared} {unit.text}"
+        return Pair(typed, *parts, second_unit=unit, is_bracketed=True, shared_power=power)
+    return Pair(f"{numbers} {unit.text}", *parts, second_unit=unit)
+
+
+def has_two_dashes(pair):
+    return pair.kind == RANGE and "--" in pair.sign + pair.second.text
+
+
+def is_level_in_two_units(pair):
+    if not (pair.first_unit and pair.second_unit):
+        return False
+    is_level = shape_of(pair.first_unit) in LEVELS
+    return is_level and pair.first_unit.factors != pair.second_unit.factors
+
+
+def may_be_share(pair):
+    if pair.kind != UNCERTAIN or pair.first_unit or pair.is_bracketed:
+        return False
+    is_ratio = shape_of(pair.second_unit) in RATIO_UNITS
+    return is_ratio and 0 < abs(pair.first.value) <= pair.second.value
+
+
+def has_dash_after_power(pair):
+    has_one_power = pair.first.form != NO_POWER and pair.second.form == NO_POWER
+    return pair.sign in DASHES and has_one_power and not (pair.first_unit and pair.second_unit)
+
+
+def is_pasted_power(pair):
+    numbers = pair.first.text + pair.sign + pair.second.text
+    return not pair.first_unit and re.fullmatch("10-[1-9]", numbers)
+
+
+def has_power_on_second_alone(pair):
+    has_one_power = pair.first.form == NO_POWER and pair.second.form == SCIENTIFIC
+    return has_one_power and not pair.first_unit and pair.first.value != 0
+
+
+def has_power_on_value_alone(pair):
+    has_one_power = pair.first.form == SCIENTIFIC and pair.second.form == NO_POWER
+    return pair.kind == UNCERTAIN and has_one_power and not (pair.first_unit and pair.second_unit)
+
+
+# The first that fits a pair gives its flag.
+PAIR_FLAGS = [
+    (has_two_dashes, TWO_DASHES),
+    (may_be_share, DOUBTFUL_SHARE),
+    (has_dash_after_power, DASH_AFTER_POWER),
+    (is_pasted_power, PASTED_POWER),
+    (has_power_on_second_alone, POWER_ON_SECOND),
+    (has_power_on_value_alone, POWER_ON_VALUE),
+    (is_level_in_two_units, LEVEL_IN_TWO_UNITS),
+]
+
+
+def judge_pair(pair):
+    for fits, message in PAIR_FLAGS:
+        if fits(pair):
+            return Flagged(pair.typed, message)
+
+    # A unit that's typed once is for both numbers.
+    first_unit = pair.first_unit or pair.second_unit
+    second_unit = pair.second_unit or pair.first_unit
+    first = pair.first.value.scaleb(first_unit.scale + pair.shared_power)
+    second = pair.second.value.scaleb(second_unit.scale + pair.shared_power)
+    return Readable(pair.typed, pair.kind, first_unit, [first, second])
 
 
 def draw_pair(shape):
-    check = rng.choice([check_range, check_uncertain])
-    first, value, first_form = type_number()
-    second, other, second_form = type_number(is_uncertainty=check is check_uncertain)
-    sign = rng.choice(RANGE_SIGNS if check is check_range else PLUS_MINUS_SIGNS)
-    unit = type_unit(shape)
-    has_two_dashes = check is check_range and "--" in sign + second
-    is_power_on_value = (
-        check is check_uncertain and first_form == "digits and power" and second_form == "plain"
-    )
-    if shape and rng.random() < 0.6:
-        first_unit = type_unit(shape)
-        typed = f"{first} {first_unit.text}{sign}{second} {unit.text}"
-        if has_two_dashes:
-            return typed, None, TWO_DASHES
-        if shape in LEVELS and first_unit.factors != unit.factors:
-            return typed, None, LEVEL_IN_TWO_UNITS
-        return typed, check, (first_unit, value.scaleb(first_unit.scale), other.scaleb(unit.scale))
-
-    # The second number takes the first's unit.
-    if shape and check is check_uncertain and rng.random() < 0.2:
-        typed = f"{first} {unit.text}{sign}{second}"
-        if is_power_on_value:
-            return typed, None, POWER_ON_VALUE
-        return typed, check, (unit, value.scaleb(unit.scale), other.scaleb(unit.scale))
-
-    # The first number takes the second's unit, so it may be meant to take its power of ten too.
-    typed, scale = f"{first}{sign}{second} {unit.text}", unit.scale
-    if rng.random() < 0.6:
-        shared, power = type_shared_power()
-        typed = f"({first}{sign}{second}){shared} {unit.text}"
-        scale += power
-    elif check is check_uncertain and shape in RATIO_UNITS and 0 < abs(value) <= other:
-        return typed, None, DOUBTFUL_SHARE
-    if has_two_dashes:
-        return typed, None, TWO_DASHES
-    if check is check_range and sign in DASHES and first_form != "plain" and second_form == "plain":
-        return typed, None, DASH_AFTER_POWER
-    if re.fullmatch("10-[1-9]", first + sign + second):
-        return typed, None, PASTED_POWER
-    if value != 0 and first_form == "plain" and second_form == "digits and power":
-        return typed, None, DOUBTFUL
-    if is_power_on_value:
-        return typed, None, POWER_ON_VALUE
-    return typed, check, (unit, value.scaleb(scale), other.scaleb(scale))
+    return judge_pair(type_pair(shape))
 
 
 def draw_last_digits(shape):
     """As in 1.234(56)e-3 J."""
-    number, value, _ = type_number()
+    number = type_number()
     digits = type_digits()
     shared, power = type_shared_power()
     unit = type_unit(shape)
-    typed = f"{number}({digits}){shared} {unit.text}"
+    typed = f"{number.text}({digits}){shared} {unit.text}"
     if int(digits) == 0:
-        return typed, None, NO_UNCERTAINTY
+        return Flagged(typed, NO_UNCERTAINTY)
 
-    value = value.scaleb(power + unit.scale)
-    return typed, check_uncertain, (unit, value, Decimal(digits).scaleb(place(value)))
+    value = number.value.scaleb(power + unit.scale)
+    return Readable(typed, UNCERTAIN, unit, [value, Decimal(digits).scaleb(place(value))])
 
 
 def draw_tolerance(shape):
     """As in 75 mJ ± 2 %. A percentage isn't a share of a pure number, a ratio or a level."""
     if not shape or shape in LEVELS + [[(base, 1)] for base in NO_SHARES]:
         shape = [("J", 1)]
-    number, value, _ = type_number()
+    number = type_number()
     unit = type_unit(shape)
-    tolerance, share, _ = type_number(is_uncertainty=True)
+    share = type_number(is_uncertainty=True)
     ratio = rng.choice(list(RATIOS))
-    typed = f"{number} {unit.text}{rng.choice(PLUS_MINUS_SIGNS)}{tolerance}{ratio}"
-    if value == 0:
-        return typed, None, NO_UNCERTAINTY
+    typed = f"{number.text} {unit.text}{rng.choice(PLUS_MINUS_SIGNS)}{share.text}{ratio}"
+    if number.value == 0:
+        return Flagged(typed, NO_UNCERTAINTY)
 
     # The product drops the zeros that it has beyond the value's last place.
-    value = value.scaleb(unit.scale)
-    exact = abs(value) * share.scaleb(RATIOS[ratio])
+    value = number.value.scaleb(unit.scale)
+    exact = abs(value) * share.value.scaleb(RATIOS[ratio])
     last_place = max(place(exact), min(place(exact.normalize()), place(value)))
-    return typed, check_uncertain, (unit, value, exact.quantize(Decimal(1).scaleb(last_place)))
+    return Readable(typed, UNCERTAIN, unit, [value, exact.quantize(Decimal(1).scaleb(last_place))])
 
 
 def draw_points():
     """As in 50 ± 2 %. The numbers are often equal, or differ only in a digit that's rounded off."""
-    first, value, first_form = type_number()
-    if first_form != "plain" or value == 0:
+    first, value, form = type_number()
+    if form != NO_POWER or value == 0:
         return draw_points()
     step = Decimal(1).scaleb(place(value) - rng.randint(1, 4))
     other = rng.choice([abs(value), abs(value).normalize(), abs(value) + step * rng.randint(-1, 1)])
@@ -336,10 +437,10 @@ def draw_points():
     ratio = rng.choice(list(RATIOS))
     typed = f"{first}{rng.choice(PLUS_MINUS_SIGNS)}{second}{ratio}"
     if abs(value) <= other:
-        return typed, None, DOUBTFUL_SHARE
+        return Flagged(typed, DOUBTFUL_SHARE)
 
     unit = type_unit([(ratio.strip().replace("percent", "%"), 1)])
-    return typed, check_uncertain, (unit, value, Decimal(second))
+    return Readable(typed, UNCERTAIN, unit, [value, Decimal(second)])
 
 
 def draw_close_pair(shape):
@@ -348,20 +449,35 @@ def draw_close_pair(shape):
     value = Decimal(f"{rng.choice('+-')}{rng.choice('19')}.{type_digits()}")
     step = Decimal(f"{rng.choice('459')}.{type_digits()}").scaleb(-rng.randint(1, 16))
     if rng.random() < 0.5:
-        check, sign, other = check_uncertain, "±", step
+        kind, sign, other = UNCERTAIN, "±", step
     else:
-        check, sign, other = check_range, "to", value + step * rng.randint(-1, 1)
-    facts = (unit, value.scaleb(unit.scale), other.scaleb(unit.scale))
-    return f"({value:f} {sign} {other:f}) {unit.text}", check, facts
+        kind, sign, other = RANGE, "to", value + step * rng.randint(-1, 1)
+    numbers = [value.scaleb(unit.scale), other.scaleb(unit.scale)]
+    return Readable(f"({value:f} {sign} {other:f}) {unit.text}", kind, unit, numbers)
+
+
+# How many marks of each kind are checked with no options.
+DRAWS = {draw_single: 11_000, draw_pair: 25_000, draw_last_digits: 6_000, draw_tolerance: 8_000}
+
+
+def draw_some(count, shapes):
+    return [rng.choice([*DRAWS])(shape) for shape in rng.choices(shapes, k=count)]
+
+
+def readable(cases):
+    return [case for case in cases if isinstance(case, Readable)]
+
+
+# What a cap, an arrow or a style does to a case
 
 
 def digit_count(number):
     return len(number.as_tuple().digits)
 
 
-def capped_numbers(cap, check, numbers):
+def capped_numbers(cap, kind, numbers):
     to_cap = Context(prec=cap, rounding=ROUND_HALF_EVEN).plus
-    if check is not check_uncertain:
+    if kind != UNCERTAIN:
         short = [to_cap(number) for number in numbers]
         return short if len(set(short)) == len(set(numbers)) else numbers
 
@@ -374,16 +490,11 @@ def capped_numbers(cap, check, numbers):
     return [value, uncertainty] if uncertainty != 0 else numbers
 
 
-def with_cap(cap, typed, check, facts):
+def with_cap(case, cap):
     """The cap comes before any choice of unit, so the checks take its numbers as the typed ones."""
-    if not check:
-        return typed, None, facts
-    unit, *numbers = facts
-    return typed, check, (unit, *capped_numbers(cap, check, numbers))
-
-
-def shape_of(unit):
-    return [(base, power) for _, base, power in unit.factors]
+    if isinstance(case, Flagged):
+        return case
+    return replace(case, numbers=capped_numbers(cap, case.kind, case.numbers))
 
 
 def misfit(chosen, unit):
@@ -397,53 +508,57 @@ def misfit(chosen, unit):
     return None
 
 
-def with_arrow(typed, check, facts):
-    """Ends a drawn quantity with an arrow, and a unit that usually fits."""
-    shape = shape_of(facts[0]) if check and rng.random() < 0.9 else []
+def with_arrow(case):
+    """Ends a drawn mark with an arrow, and a unit that usually fits."""
+    is_flagged = isinstance(case, Flagged)
+    shape = shape_of(case.unit) if not is_flagged and rng.random() < 0.9 else []
     chosen = type_unit(shape or rng.choice(SOLE_UNITS + LEVELS))
 
     # A space before the arrow would be read as part of a mark of digits alone.
-    arrow = "->" if facts == ONLY_DIGITS else rng.choice(ARROWS)
-    typed += arrow + chosen.text
-    if not check:
-        return typed, None, facts
-    if message := misfit(chosen, facts[0]):
-        return typed, None, message
-    return typed, check, (*facts, chosen)
+    arrow = "->" if is_flagged and case.message == ONLY_DIGITS else rng.choice(ARROWS)
+    typed = case.typed + arrow + chosen.text
+    if is_flagged:
+        return replace(case, typed=typed)
+    if message := misfit(chosen, case.unit):
+        return Flagged(typed, message)
+    return replace(case, typed=typed, chosen=chosen)
 
 
-def limited_numbers(check, facts):
+def limited_numbers(case):
     """Returns those that have to lie within a line's limits, and those that have to be plain."""
-    _, *numbers = facts
-    if check is check_uncertain:
-        value, uncertainty = rounded(*numbers)
+    if case.kind == UNCERTAIN:
+        value, uncertainty = rounded(*case.numbers)
         return [abs(value)], [max(abs(value), uncertainty)]
-    return [abs(number) for number in numbers], [number for number in numbers if number != 0]
+    return [abs(n) for n in case.numbers], [n for n in case.numbers if n != 0]
 
 
-def covers(limits, chosen, check, facts):
-    if misfit(chosen, facts[0]):
+def covers(line, case):
+    if isinstance(case, Flagged) or misfit(line.unit, case.unit):
         return False
-    if not limits:
+    if not line.limits:
         return True
-    low, high = (limit.scaleb(chosen.scale) for limit in limits)
-    within, plain = limited_numbers(check, facts)
-    return all(low <= number <= high for number in within) and can_be_plain(plain, chosen)
+    low, high = (limit.scaleb(line.unit.scale) for limit in line.limits)
+    within, plain = limited_numbers(case)
+    return all(low <= number <= high for number in within) and can_be_plain(plain, line.unit)
 
 
-def draw_line(cases):
-    """Returns a style's line as typed, its limits and its unit. A limit is at or by a quantity."""
-    _, check, facts = rng.choice([case for case in cases if case[2][0].factors])
-    unit = facts[0] if rng.random() < 0.5 else type_unit(shape_of(facts[0]))
+def type_style_line(cases):
+    """One of its limits is at or near a number of one of the cases."""
+    case = rng.choice([case for case in readable(cases) if case.unit.factors])
+    unit = case.unit if rng.random() < 0.5 else type_unit(shape_of(case.unit))
     if rng.random() < 0.05:
-        return unit.text, None, unit
+        return StyleLine(unit.text, None, unit)
 
-    near = rng.choice(limited_numbers(check, facts)[0]).scaleb(-unit.scale)
+    within, _ = limited_numbers(case)
+    near = rng.choice(within).scaleb(-unit.scale)
     limit = abs(near + Decimal(rng.choice([-1, 0, 0, 1])).scaleb(place(near) - 2))
     low, high = sorted([limit, limit * rng.choice([0, Decimal("0.01"), 1000])])
     if low == high:
         high += 10
-    return f"{low:f}{rng.choice(RANGE_SIGNS)}{high:f} {unit.text}", (low, high), unit
+    return StyleLine(f"{low:f}{rng.choice(RANGE_SIGNS)}{high:f} {unit.text}", (low, high), unit)
+
+
+# Running the program
 
 
 def run_on(quantities, options=()):
@@ -461,38 +576,34 @@ def typeset(quantities, options=()):
     return lines
 
 
-def check_flagged(cases, options=()):
-    code, lines, flags = run_on([typed for typed, _ in cases], options)
-    for (typed, message), line in zip(cases, lines):
-        assert line == f"[[{typed}]]", f"[[{typed}]] became {line}, though {message}"
+def check_flagged(cases, options):
+    code, lines, flags = run_on([case.typed for case in cases], options)
+    for case, line in zip(cases, lines):
+        assert line == f"[[{case.typed}]]", f"[[{case.typed}]] became {line}, though {case.message}"
     assert code == 1 and len(flags) == len(cases)
-    for line_number, (flag, (_, message)) in enumerate(zip(flags, cases), 1):
-        assert flag.startswith(f"<stdin>:{line_number}:1: ") and flag.endswith(message), flag
+    for line_number, (flag, case) in enumerate(zip(flags, cases), 1):
+        assert flag.startswith(f"<stdin>:{line_number}:1: ") and flag.endswith(case.message), flag
 
 
-def check_drawn(drawn, options=()):
-    check_flagged([(typed, message) for typed, check, message in drawn if not check], options)
-    cases = [case for case in drawn if case[1]]
-    lines = typeset([typed for typed, _, _ in cases], options)
-    for (typed, check, facts), line in zip(cases, lines):
+def check_cases(cases, options=()):
+    """Returns what the readable ones print."""
+    check_flagged([case for case in cases if isinstance(case, Flagged)], options)
+    lines = typeset([case.typed for case in readable(cases)], options)
+    for case, line in zip(readable(cases), lines):
         try:
-            check(line.translate(LOWERED), *facts)
+            CHECKS[case.kind](line.translate(LOWERED), case)
         except Exception:
-            print(f"[[{typed}]] became {line}")
+            print(f"[[{case.typed}]] became {line}")
             raise
     return lines
 
 
-def draw_some(count, shapes):
-    return [rng.choice([*DRAWS])(shape) for shape in rng.choices(shapes, k=count)]
-
-
 def check_cap(cap):
     """Returns how many quantities it changed."""
-    drawn = draw_some(1_500, SHAPES + LEVELS)
-    drawn += [draw_close_pair(rng.choice(SHAPES)) for _ in range(1_000)]
-    lines = check_drawn([with_cap(cap, *case) for case in drawn], ["--digits", str(cap)])
-    in_full = typeset([typed for typed, check, _ in drawn if check])
+    cases = draw_some(1_500, SHAPES + LEVELS)
+    cases += [draw_close_pair(rng.choice(SHAPES)) for _ in range(1_000)]
+    lines = check_cases([with_cap(case, cap) for case in cases], ["--digits", str(cap)])
+    in_full = typeset([case.typed for case in readable(cases)])
     changed = [(full, line) for full, line in zip(in_full, lines) if full != line]
     for full, line in changed:
         assert most_digits(line) <= cap < most_digits(full), f"at {cap}, {full} became {line}"
@@ -506,43 +617,72 @@ def most_digits(line):
 
 def check_style(shapes, cap=None):
     """Returns how many quantities a line with limits covered."""
-    drawn, options = draw_some(400, shapes), []
+    cases, options = draw_some(400, shapes), []
     if cap:
-        drawn, options = [with_cap(cap, *case) for case in drawn], ["--digits", str(cap)]
-    style = [draw_line([case for case in drawn if case[1]]) for _ in range(12)]
-    styled, covered = [with_arrow(*case) for case in drawn[:50]], 0
-    for typed, check, facts in drawn:
-        covering = [line for line in style if check and covers(*line[1:], check, facts)]
-        if covering:
-            _, limits, chosen = covering[0]
-            facts = (*facts, chosen)
-            covered += limits is not None
-        styled.append((typed, check, facts))
+        cases, options = [with_cap(case, cap) for case in cases], ["--digits", str(cap)]
+    style = [type_style_line(cases) for _ in range(12)]
+    styled, covered = [with_arrow(case) for case in cases[:50]], 0
+    for case in cases:
+        if line := next((line for line in style if covers(line, case)), None):
+            case = replace(case, chosen=line.unit)
+            covered += line.limits is not None
+        styled.append(case)
 
     with tempfile.NamedTemporaryFile("w", encoding="utf-8") as file:
-        print(*(typed for typed, _, _ in style), sep="\n", file=file, flush=True)
-        check_drawn(styled, ["--style", file.name, *options])
+        print(*(line.text for line in style), sep="\n", file=file, flush=True)
+        check_cases(styled, ["--style", file.name, *options])
     return covered
 
 
-DRAWS = {draw_single: 11_000, draw_pair: 25_000, draw_last_digits: 6_000, draw_tolerance: 8_000}
-drawn = [draw(rng.choice(SHAPES)) for draw, count in DRAWS.items() for _ in range(count)]
-drawn += [draw(shape) for draw in DRAWS for shape in SOLE_UNITS for _ in range(150)]
-drawn += [draw_points() for _ in range(3_000)]
-lines = check_drawn(drawn)
+# The steps of the run
 
-# Digits alone are flagged, so they're marked again with a space, and 10–6 with "to".
-retyped = [re.sub("^[0-9]+$", r" \g<0>", line) for line in lines]
-marked_again = typeset([re.sub("^10–(?=[1-9](?![0-9.]))", "10 to ", line) for line in retyped])
-for line, again in zip(lines, marked_again):
-    assert again == line, f"marked again, {line} becomes {again}"
 
-check_drawn([with_arrow(*case) for case in draw_some(20_000, SHAPES + LEVELS + SOLE_UNITS)])
-covered = sum(check_style([shape, rng.choice(SHAPES)]) for shape in (SHAPES + LEVELS) * 4)
-assert covered > 2_000, f"limits covered only {covered} quantities, which is too few to test them"
+def check_with_no_options():
+    """Returns what the readable marks print."""
+    cases = [draw(rng.choice(SHAPES)) for draw, count in DRAWS.items() for _ in range(count)]
+    cases += [draw(shape) for draw in DRAWS for shape in SOLE_UNITS for _ in range(150)]
+    cases += [draw_points() for _ in range(3_000)]
+    return check_cases(cases)
 
-for cap in range(2, 16):
-    changed = check_cap(cap)
-    assert changed > 100, f"a cap of {cap} changed only {changed} quantities, which is too few"
-covered = sum(check_style([shape, rng.choice(SHAPES)], rng.randint(2, 5)) for shape in SHAPES * 2)
-assert covered > 500, f"limits covered only {covered} capped quantities, which is too few"
+
+def check_marking_again_changes_nothing(lines):
+    # Digits alone are flagged, so they're marked again with a space, and 10–6 with "to".
+    retyped = [re.sub("^[0-9]+$", r" \g<0>", line) for line in lines]
+    marked_again = typeset([re.sub("^10–(?=[1-9](?![0-9.]))", "10 to ", line) for line in retyped])
+    for line, again in zip(lines, marked_again):
+        assert again == line, f"marked again, {line} becomes {again}"
+
+
+def check_arrows():
+    check_cases([with_arrow(case) for case in draw_some(20_000, SHAPES + LEVELS + SOLE_UNITS)])
+
+
+def check_styles():
+    covered = sum(check_style([shape, rng.choice(SHAPES)]) for shape in (SHAPES + LEVELS) * 4)
+    assert covered > 2_000, f"limits covered only {covered} quantities, which is too few"
+
+
+def check_caps():
+    for cap in range(2, 16):
+        changed = check_cap(cap)
+        assert changed > 100, f"a cap of {cap} changed only {changed} quantities, which is too few"
+
+
+def check_styles_under_caps():
+    covered = 0
+    for shape in SHAPES * 2:
+        covered += check_style([shape, rng.choice(SHAPES)], cap=rng.randint(2, 5))
+    assert covered > 500, f"limits covered only {covered} capped quantities, which is too few"
+
+
+def main():
+    lines = check_with_no_options()
+    check_marking_again_changes_nothing(lines)
+    check_arrows()
+    check_styles()
+    check_caps()
+    check_styles_under_caps()
+
+
+if __name__ == "__main__":
+    main()
