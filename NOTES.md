@@ -23,20 +23,23 @@ Marks
 Numbers
 - Digits before the point may be in groups of three, as in `12 500`. There's no limit on digits.
 - A typed power of ten is from −999 to 999, so that a short mark can't call for endless zeros. It belongs to its own number, unless it follows brackets.
+- README.md's flags for powers of ten and dashes also hold inside brackets and with no unit at all. Those that need digits in front of a power leave `1 to 10^3 Hz` and `10^3 ± 20 W` to be read.
 - A dash is a hyphen of any of three kinds (-, U+2010, U+2011), a minus sign, an en dash or an em dash. Any other, such as a figure dash, is flagged wherever it is.
 
 Units
 - If only one of two numbers has a unit, it's for both. If both have one, they may differ only in their prefixes.
 - A unit's power is a whole number from −9 to 9, and not 0.
-- A hyphen and one digit right after a unit are a power, as in `cm-1`, unless a unit with a positive power follows, as in `1 ns-2 ns`. If they end the mark below a slash or with a full stop, as in `5 J/cm-2` and `5 cm-1.`, it's flagged.
-- These are flagged, since each could mean two things: `J/kg K`, `5 mJ min` and a bare `C`. So is a word in capitals that follows a unit and a space, if its prefix is too large for the house style, as in `35 fs TL`.
+- A dash and one digit right after a unit are a power, as in `cm-1`, unless a unit with a positive power follows, as in `1 ns-2 ns`. It's flagged if a full stop then ends the mark, as in `5 cm-1.`, or if the mark wraps after the dash.
+- `J/kg K` and a bare `C` are flagged, since each could mean two things.
+- After a unit and a space, the words that may be English are min, in, as, am, and one in capitals whose prefix is too large for the house style, as in `35 fs TL`.
 - A %, ppm, ppb or degree is joined to the next unit by a slash or a `*`, even after a space, as in `10 ± 2 ppm /K`. A space alone will do if it has a power typed on it, as in `5 deg2 s`.
-- Above a slash, two words that spell one unit without their space are flagged as a stray prefix is, as in `5 dB m`. Both kinds are read if the second word has a negative power, or the first has any but 1, as in `5 m s-1` and `5 m2 K`.
+- Two words that spell one unit without their space are flagged, as in `5 dB m`.
+- A space isn't flagged for such a split, a stray prefix or an English word if it's below a slash, as in `W/(m K)`, or the second word has a negative power. A power other than 1 on the first word also rules out a split and a stray prefix, as in `5 m2 K`.
 - `dBm/nm`, `dBc/Hz` and `dB/Hz` are levels, but `dB/km` and `°C/W` aren't.
 
 Uncertainties
 - An uncertainty that's zero or negative is flagged, and so is one that's different on each side, such as `5 -0.1 mm`.
-- A tolerance in %, ppm or ppb is a share of the value as it was typed, before any cap. `50 % ± 2 %` is percentage points, and a share of a level in decibels, °C or °F is flagged.
+- A tolerance in %, ppm or ppb is a share of the value as it was typed, before any cap. `50 % ± 2 %` is percentage points, and so is `50 ± 2 %`, whose numbers are compared before rounding. A share of °C or °F is flagged, as one of a level is.
 - `10 ppm/K ± 500 ppb` is flagged as `10 ppm/K ± 2 ppm` is. A coarser ratio is a share, as in `10 ppm/K ± 5 %`.
 - A share drops the zeros that it has beyond the value's last place. So 2 % of `100` is `2`, and 2 % of `100.0` is `2.0`.
 
@@ -48,9 +51,10 @@ Digits
 Arrows and styles
 - A mark is cut at its first `->` or `→`. What's before that is read or flagged as if it were the whole mark. Another dash, as in `–>`, makes no arrow.
 - A chosen unit fits only if its parts are in the same order on each side of the slash, so `mrad mm` doesn't fit `mm mrad`.
-- A stray prefix is refused in a chosen unit too, so `m J` and `m joules` are flagged after an arrow and are bad lines in a style.
+- A chosen unit is read as one in a mark is, so `m J` and `m joules` are refused. But it may be g/mm or L/mm.
 - In a chosen unit, a lone zero that would take a power of ten prints as 0, so `0 m -> mm` is `0 mm`. So limits that start at 0 cover a zero, however it's typed.
-- A style's limits have no brackets, and no unit between them. So `(200-3000) nm` and `200 nm-3000 nm` are refused, and so is a comment at the end of a line.
+- A style's limits are two numbers with no sign or power of ten, the smaller first, joined as a range is. `(200-3000) nm` and `200 nm-3000 nm` are refused, and so is a comment at the end of a line.
+- The limits are inclusive, and a quantity's sign is ignored. Both ends of a range have to lie within them. With an uncertainty, only the value counts, after rounding.
 - Spaces of any kind around a line of a style are ignored, and so are Windows line ends and a byte-order mark. A style that isn't UTF-8 can't be read, even if only a comment is at fault.
 
 Prefixes, where no unit is chosen
