@@ -1,7 +1,8 @@
 // Decides what the parts of a mark mean, or else which flag it gets.
 //
 // The reader asks as soon as it has each part. So a fault within either of two numbers is flagged
-// first, then what's wrong with the pair, and then anything that follows it.
+// first, then what's wrong with the pair, and then anything that follows it. Text that can't be
+// parsed, such as two dashes side by side, is flagged by the reader that meets it.
 import ./number { Number }
 import ./problem { Problem }
 import ./reading { ExactAmount, Reading }

@@ -27,6 +27,7 @@ pub fn typeset_note(note: Str, rules: [Rule] = [], cap: Cap? = none) -> Typeset 
 
   var text = "", flags = List<Flag>(), position = Position {}
   for done, piece in marks.split(note) {
+    // There are as many flags as unreadable marks so far.
     invariant flags.size
       == pieces[..done].count(earlier => rewrite(earlier, rules, cap).problem is not none)
     invariant is_at_end_of(position, typed_text(pieces[..done]))
